@@ -1,0 +1,162 @@
+// Polynomials with integer coefficients. The claims say what each operation does to the value at
+// every integer x, which settles the polynomial.
+import big { Integer }
+import ./integers { one, zero }
+import ./ratio { Ratio }
+
+// The constant term comes first. There are no leading zeros, so `==` compares polynomials.
+pub type Poly { pub readonly coefficients: List<Integer> }
+
+pub spec fn evaluate(coefficients: [Integer], x: Int) -> Int {
+  last = coefficients.last() else return 0
+  degree = coefficients.size - 1
+  evaluate(coefficients[..degree], x) + last.value() * x.power(degree)
+}
+
+pub spec fn Poly.at(self, x: Int) -> Int { evaluate(@coefficients, x) }
+
+pub fn Poly.new(take coefficients: List<Integer>) -> Poly {
+  claim every x: Int { result.at(x) == evaluate(old coefficients, x) }
+
+  while coefficients.last() is some(last) and last.is_zero() {
+    invariant every x: Int { evaluate(coefficients, x) == evaluate(old coefficients, x) }
+
+    _ = coefficients.pop()
+  }
+
+  Poly { coefficients }
+}
+
+pub fn Poly.constant(n: Integer) -> Poly {
+  claim every x: Int { result.at(x) == n.value() }
+
+  Poly([n])
+}
+
+// Takes the coefficients in the order that they're written, so [1, 0, -4] is x^2 - 4.
+pub fn Poly.of(coefficients: [Int]) -> Poly {
+  Poly(coefficients.reversed().map(n => Integer.from_int(n)))
+}
+
+pub fn Poly.is_zero(self) -> Bool { @coefficients.is_empty() }
+
+// The degree of the zero polynomial is -1.
+pub fn Poly.degree(self) -> Int { @coefficients.size - 1 }
+
+pub fn Poly.coefficient(self, power: Int) -> Integer {
+  if 0 <= power <= @degree() { @coefficients[power] } else { zero }
+}
+
+pub fn Poly.leading(self) -> Integer { @coefficient(@degree()) }
+
+// Adds `factor` times x^shift times `terms` to `total`. All of the arithmetic is built on this.
+fn add_multiple(edit total: List<Integer>, terms: [Integer], factor: Integer, shift: Size) {
+  claim every x: Int {
+    evaluate(total, x)
+      == evaluate(old total, x) + factor.value() * x.power(shift) * evaluate(terms, x)
+  }
+
+  if factor.is_zero() { return }
+
+  while total.size < shift + terms.size {
+    invariant every x: Int { evaluate(total, x) == evaluate(old total, x) }
+
+    total.push(zero)
+  }
+
+  for power, term in terms {
+    invariant total.size >= shift + terms.size
+    invariant every x: Int {
+      evaluate(total, x)
+        == evaluate(old total, x) + factor.value() * x.power(shift) * evaluate(terms[..power], x)
+    }
+
+    spec before = total
+    total[shift + power] = total[shift + power].add(factor.mul(term))
+    prove every x: Int {
+      evaluate(total, x)
+        == evaluate(before, x) + factor.value() * x.power(shift) * (term.value() * x.power(power))
+    } by {
+      one_term_changes(before, total, shift + power, x)
+      power_of_sum(x, shift, power)
+    }
+  }
+}
+
+pub fn Poly.add(self, other: Poly) -> Poly {
+  claim every x: Int { result.at(x) == @at(x) + other.at(x) }
+
+  var total = copy @coefficients
+  add_multiple(edit total, other.coefficients, one, 0)
+  Poly(total)
+}
+
+pub fn Poly.scale(self, factor: Integer) -> Poly {
+  claim every x: Int { result.at(x) == factor.value() * @at(x) }
+
+  var total = List<Integer>()
+  add_multiple(edit total, @coefficients, factor, 0)
+  Poly(total)
+}
+
+pub fn Poly.neg(self) -> Poly { @scale(one.neg()) }
+pub fn Poly.sub(self, other: Poly) -> Poly { @add(other.neg()) }
+
+pub fn Poly.mul(self, other: Poly) -> Poly {
+  claim every x: Int { result.at(x) == @at(x) * other.at(x) }
+
+  var total = List<Integer>()
+  for power, factor in @coefficients {
+    invariant every x: Int {
+      evaluate(total, x) == evaluate(@coefficients[..power], x) * other.at(x)
+    }
+
+    add_multiple(edit total, other.coefficients, factor, power)
+  }
+
+  Poly(total)
+}
+
+pub fn Poly.pow(self, exponent: Size) -> Poly {
+  claim every x: Int { result.at(x) == @at(x).power(exponent) }
+
+  if exponent == 0 { return Poly.constant(one) }
+  half = @pow(exponent / 2)
+  square = half.mul(half)
+  prove every x: Int { square.at(x) == @at(x).power(exponent / 2 * 2) } by {
+    power_of_sum(@at(x), exponent / 2, exponent / 2)
+  }
+
+  if exponent % 2 == 0 { square } else { @mul(square) }
+}
+
+pub fn Poly.derivative(self) -> Poly {
+  var lowered = List<Integer>()
+  for power in 1..=@degree() { lowered.push(@coefficients[power].mul_int(power)) }
+  Poly(lowered)
+}
+
+pub fn Poly.value_at(self, x: Ratio) -> Ratio {
+  // This is Horner's rule on a fraction that's only reduced at the end.
+  var top = zero, bottom = one
+  for coefficient in reverse @coefficients {
+    bottom = bottom.mul(x.bottom)
+    top = top.mul(x.top).add(coefficient.mul(bottom))
+  }
+
+  Ratio(top, bottom)
+}
+
+proof fn one_term_changes(before: [Integer], after: [Integer], at: Int, x: Int) {
+  require 0 <= at < before.size, after.size == before.size
+  require every i in 0..before.size { i == at or after[i] == before[i] }
+  claim evaluate(after, x)
+    == evaluate(before, x) + (after[at].value() - before[at].value()) * x.power(at)
+
+  last = before.size - 1
+  if at < last {
+    one_term_changes(before[..last], after[..last], at, x)
+  } else {
+    prove after[..last] == before[..last]
+  }
+}
