@@ -147,6 +147,71 @@ pub fn Poly.value_at(self, x: Ratio) -> Ratio {
   Ratio(top, bottom)
 }
 
+// The greatest common divisor of the coefficients, with the sign of the leading one.
+pub fn Poly.content(self) -> Integer {
+  var common = zero
+  for coefficient in @coefficients { common = integers.gcd(common, coefficient) }
+  common.mul_int(@leading().sign())
+}
+
+// Divides by a number that's known to be a factor of every coefficient.
+pub fn Poly.unscale(self, factor: Integer) -> Poly {
+  Poly(@coefficients.map(coefficient => integers.exact_quotient(coefficient, factor)))
+}
+
+// Divides out the content, which leaves a positive leading coefficient.
+pub fn Poly.primitive(self) -> Poly { @unscale(@content()) }
+
+// The dividend times `scale` is `quotient` times the divisor, plus `remainder`. The scale keeps the
+// coefficients whole, and is 1 unless it's needed.
+pub data Division { scale: Integer, quotient: Poly, remainder: Poly }
+
+pub fn Poly.divide(self, divisor: Poly) -> Division {
+  require not divisor.is_zero()
+
+  lead = divisor.leading()
+  var scale = one, rest = copy @coefficients
+  var quotient = List.filled(max(@degree() - divisor.degree() + 1, 0), zero)
+  for shift in reverse 0..quotient.size {
+    top = shift + divisor.degree()
+    missing = integers.exact_quotient(lead.abs(), integers.gcd(lead, rest[top]))
+    if missing != one {
+      scale = scale.mul(missing)
+      for edit coefficient in rest { coefficient = coefficient.mul(missing) }
+      for edit coefficient in quotient { coefficient = coefficient.mul(missing) }
+    }
+
+    quotient[shift] = integers.exact_quotient(rest[top], lead)
+    add_multiple(edit rest, divisor.coefficients, quotient[shift].neg(), shift)
+  }
+
+  Division { scale, quotient: Poly(quotient), remainder: Poly(rest) }
+}
+
+// Returns none unless the quotient has integer coefficients and nothing is left over.
+pub fn Poly.divide_evenly(self, divisor: Poly) -> Poly? {
+  require not divisor.is_zero()
+
+  division = @divide(divisor)
+  if division.scale == one and division.remainder.is_zero() { division.quotient } else { none }
+}
+
+// Divides by a polynomial that's known to be a factor.
+pub fn Poly.without_factor(self, factor: Poly) -> Poly {
+  @divide_evenly(factor) else panic("the divisor is a factor")
+}
+
+// Returns the primitive common factor of highest degree, by Euclid's algorithm.
+pub fn Poly.gcd(self, other: Poly) -> Poly {
+  var larger = @primitive(), smaller = other.primitive()
+  while not smaller.is_zero() {
+    remainder = larger.divide(smaller).remainder.primitive()
+    larger = replace(edit smaller, remainder)
+  }
+
+  larger
+}
+
 proof fn one_term_changes(before: [Integer], after: [Integer], at: Int, x: Int) {
   require 0 <= at < before.size, after.size == before.size
   require every i in 0..before.size { i == at or after[i] == before[i] }

@@ -23,3 +23,27 @@ test "the value of a product is the product of the values" (
   g = Poly.of(b)
   expect f.mul(g).value_at(x) == f.value_at(x).mul(g.value_at(x))
 }
+
+expect Poly.of([-4, 6]).primitive() == Poly.of([2, -3])
+expect Poly.of([]).primitive().is_zero()
+expect Poly.of([1, 0, -1]).divide_evenly(Poly.of([1, 1])) == Poly.of([1, -1])
+expect Poly.of([1, 0, -1]).divide_evenly(Poly.of([2, 2])) is none
+expect Poly.of([1, 0, 1]).divide_evenly(Poly.of([1, 1])) is none
+expect Poly.of([2, 0, -2]).gcd(Poly.of([-3, 6, -3])) == Poly.of([1, -1])
+expect Poly.of([]).gcd(Poly.of([2, 4])) == Poly.of([1, 2])
+
+test "a quotient and its remainder give back the dividend" (a: List<Int>, b: List<Int>) {
+  dividend = Poly.of(a)
+  divisor = Poly.of(b)
+  if divisor.is_zero() { return }
+  Division { scale, quotient, remainder } = dividend.divide(divisor)
+  expect scale.sign() > 0 and remainder.degree() < divisor.degree()
+  expect quotient.mul(divisor).add(remainder) == dividend.scale(scale)
+}
+
+test "a planted common factor is found" (a: [Int; 4], b: [Int; 3]) {
+  common = Poly.of(a)
+  f = Poly.of(b)
+  next_to_f = f.add(Poly.of([1]))  // This has no factor in common with f.
+  expect common.mul(f).gcd(common.mul(next_to_f)) == common.primitive()
+}
