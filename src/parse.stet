@@ -1,0 +1,164 @@
+// Reads a fraction as a person would type it, such as (3x^2 + 1)/(x(x - 1)^2).
+import big { Integer }
+import scan
+import system
+import ./fraction { Fraction }
+import ./poly { Poly }
+import ./ratio { Ratio }
+
+// The variable is none if the text had only numbers.
+pub data Formula { fraction: Fraction, variable: Text? }
+
+// The column counts characters, from 1.
+pub data Mistake { message: Text, column: Int }
+
+type Parser { input: scan.Scanner, variable: Text? = none }
+
+const digits = ascii_set("0123456789")
+
+pub fn formula(text: Str) -> Formula {
+  // Text that's pasted from a document has these, and each stays one character.
+  plain = text.replace("−", "-").replace("·", "*").replace("×", "*")
+  var parser = Parser { input: scan.new(plain) }
+  fraction = parser.sum() catch TooDeep(_) { fail parser.mistake("this is nested too deeply") }
+  if parser.input.skip_to_token() is not none { fail parser.unexpected("an operator") }
+  Formula { fraction, variable: parser.variable }
+}
+
+fn Parser.sum(edit self) -> Fraction {
+  max_depth 1000  // This keeps the stack from overflowing.
+
+  var total = @product()
+  while @input.skip_to_token() is some('+' | '-') { total = total.add(@product()) }
+  total
+}
+
+fn Parser.product(edit self) -> Fraction {
+  var total = @signed_power(), follows_division = false
+  loop {
+    next = @input.skip_to_token() else return total
+    if @input.eat("*") {
+      total = total.mul(@signed_power())
+      follows_division = false
+    } else if @input.eat("/") {
+      start = @token_start()
+      total = total.mul(@reciprocal(@signed_power(), start))
+      follows_division = true
+    } else if next is '(' | '[' | 'a'..='z' {
+      // People disagree about whether 1/2x is x/2 or 1/(2x), so neither is assumed.
+      if follows_division {
+        fail @mistake(
+          "is this part of the denominator? Put the whole denominator in parentheses, "
+            + "or write * before this"
+        )
+      }
+
+      total = total.mul(@power())
+    } else {
+      return total
+    }
+  }
+}
+
+fn Parser.signed_power(edit self) -> Fraction {
+  if @eat_signs() { @power().neg() } else { @power() }
+}
+
+// Returns true if the signs come to a minus.
+fn Parser.eat_signs(edit self) -> Bool {
+  var is_negative = false
+  loop {
+    if @input.eat_token("-") {
+      is_negative = not is_negative
+    } else if not @input.eat_token("+") {
+      return is_negative
+    }
+  }
+}
+
+fn Parser.power(edit self) -> Fraction {
+  start = @token_start()
+  base = @atom()
+  if not (@input.eat_token("^") or @input.eat_token("**")) { return base }
+
+  is_enclosed = @input.eat_token("(")
+  is_negative = @eat_signs()
+  exponent_start = @token_start()
+  written = @input.eat_word(digits)
+  has_more = @input.rest.starts_with(".") or (is_enclosed and not @input.eat_token(")"))
+  if written.is_empty() or has_more {
+    fail @mistake_at(exponent_start, "an exponent has to be an integer")
+  }
+
+  exponent = read_size(written) else fail @mistake_at(exponent_start, "this exponent is too large")
+  if is_negative { @reciprocal(base, start).pow(exponent) } else { base.pow(exponent) }
+}
+
+fn read_size(written: Str) -> Size? { Size.of(try written.to_int()) }
+
+fn Parser.atom(edit self) -> Fraction {
+  match @input.skip_to_token() {
+    some('(') => @group("(", ")")
+    some('[') => @group("[", "]")
+    some('0'..='9' | '.') => Fraction.constant(@number())
+    some('a'..='z') => @letter()
+    else => fail @unexpected("a number, a lowercase letter or (")
+  }
+}
+
+fn Parser.group(edit self, open: Str, close: Str) -> Fraction {
+  _ = @input.eat(open)
+  inside = @sum()
+  if not @input.eat_token(close) { fail @unexpected("an operator or {close}") }
+  inside
+}
+
+// A decimal is read exactly, so 0.1 is 1/10.
+fn Parser.number(edit self) -> Ratio {
+  start = @input.offset()
+  whole = @input.eat_while(digits)
+  places = if @input.eat(".") { @input.eat_while(digits) } else { "" }
+  top = Integer.parse_decimal(whole + places, system.no_limit)
+    else fail @mistake_at(start, "a decimal point needs a digit beside it")
+  Ratio(top, Integer.from_int(10).pow(places.size))
+}
+
+fn Parser.letter(edit self) -> Fraction {
+  letter: Text = @input.rest.first_bytes(1)
+
+  // Whoever writes e means 2.718… or a power of ten, as in 1e-3.
+  if letter == "e" {
+    fail @mistake("only a ratio of polynomials is accepted, so e can't be used")
+  }
+
+  if @variable is some(variable) and variable != letter {
+    fail @mistake(
+      "only a ratio of polynomials in one variable is accepted, but this has both "
+        + "{variable} and {letter}"
+    )
+  }
+
+  _ = @input.eat(letter)
+  @variable = letter
+  Fraction(Poly.of([1, 0]), Poly.of([1]))
+}
+
+fn Parser.reciprocal(self, divisor: Fraction, start: Size) -> Fraction {
+  divisor.reciprocal() else fail @mistake_at(start, "this divides by zero")
+}
+
+fn Parser.token_start(edit self) -> Size {
+  _ = @input.skip_to_token()
+  @input.offset()
+}
+
+fn Parser.unexpected(self, wanted: Str) -> Mistake {
+  found = if @input.peek() is some(next) { "found {next}" } else { "the text ended" }
+  @mistake("expected {wanted}, but {found}")
+}
+
+fn Parser.mistake(self, message: Str) -> Mistake { @mistake_at(@input.offset(), message) }
+
+fn Parser.mistake_at(self, offset: Size, message: Str) -> Mistake {
+  Mistake { message, column: @input.text.first_bytes(offset).char_count() + 1 }
+}
