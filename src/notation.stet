@@ -1,0 +1,89 @@
+// Writes algebra on one line. Whatever follows a / is one number, power or group, so it reads one
+// way only. A negative term starts with its minus sign.
+import big { Integer }
+import ./fraction { Fraction }
+import ./integers { one }
+import ./poly { Poly }
+import ./ratio { Ratio }
+import ./ratio_poly { RatioPoly }
+
+pub data Notation { variable: Text }
+
+// Joins terms with their signs, and leaves out any that are 0.
+pub fn sum(terms: [Text]) -> Text {
+  var text = ""
+  for term in terms {
+    if term == "0" { continue }
+    if text.is_empty() {
+      text.add(term)
+    } else if term.strip_prefix("-") is some(size) {
+      text.add(" - {size}")
+    } else {
+      text.add(" + {term}")
+    }
+  }
+
+  if text.is_empty() { "0" } else { text }
+}
+
+// Writes a coefficient before `rest`, as in -(3/2)A. An empty `rest` stands for 1.
+pub fn multiple(coefficient: Ratio, rest: Str, gap: Str = "") -> Text {
+  if coefficient.is_zero() or rest.is_empty() { return "{coefficient}" }
+  size = coefficient.abs()
+  before = if not size.is_whole() {
+    "({size}){gap}"
+  } else if size.top == one {
+    ""
+  } else {
+    "{size}{gap}"
+  }
+
+  "{minus(coefficient.sign())}{before}{rest}"
+}
+
+// Writes a coefficient around `rest`, as in -3x^2/2.
+pub fn monomial(coefficient: Ratio, rest: Str) -> Text {
+  top = multiple(Ratio.whole(coefficient.top), rest)
+  if coefficient.is_whole() { top } else { "{top}/{coefficient.bottom}" }
+}
+
+pub fn minus(sign: Int) -> Str {
+  if sign < 0 { "-" } else { "" }
+}
+
+pub fn raised(base: Str, exponent: Int) -> Text {
+  match exponent {
+    0 => ""
+    1 => base
+    else => "{base}^{exponent}"
+  }
+}
+
+// Puts parentheses around a sum, so that it can be multiplied or divided.
+pub fn grouped(text: Str) -> Text {
+  if text.contains(" + ") or text.contains(" - ") { "({text})" } else { text }
+}
+
+pub fn Notation.poly(self, poly: Poly) -> Text { @ratio_poly(RatioPoly(poly)) }
+
+pub fn Notation.ratio_poly(self, poly: RatioPoly) -> Text {
+  var terms = List<Text>()
+  for power in reverse 0..=poly.degree() {
+    terms.push(monomial(poly.coefficient(power), raised(@variable, power)))
+  }
+
+  sum(terms)
+}
+
+pub fn Notation.fraction(self, fraction: Fraction) -> Text {
+  Fraction { top, bottom } = fraction
+  if top.is_zero() or bottom.degree() == 0 { return @ratio_poly(RatioPoly(top, bottom.leading())) }
+  is_bare_power = bottom.leading() == one and bottom.coefficients.count(n => not n.is_zero()) == 1
+  "{@numerator(top)}/{if is_bare_power { @poly(bottom) } else { "({@poly(bottom)})" }}"
+}
+
+// Brings any leading minus outside, as in -(x - 1).
+fn Notation.numerator(self, top: Poly) -> Text {
+  sign = top.leading().sign()
+  "{minus(sign)}{grouped(@poly(top.scale(Integer.from_int(sign))))}"
+}
