@@ -23,6 +23,11 @@ pub fn exact_quotient(n: Integer, factor: Integer) -> Integer {
   divide(n, factor) else panic("the divisor is a factor")
 }
 
+// Returns the remainder from 0 up to a positive `modulus`.
+pub fn modulo(n: Integer, modulus: Integer) -> Integer {
+  n.div_rem_floor(modulus)?.remainder else panic("the modulus is positive")
+}
+
 expect gcd(Integer.from_int(-12), Integer.from_int(18)) == Integer.from_int(6)
 expect lcm(Integer.from_int(4), Integer.from_int(6)) == Integer.from_int(12)
 expect divide(Integer.from_int(7), Integer.from_int(2)) is none
