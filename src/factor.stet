@@ -17,9 +17,21 @@ pub data Factorization {
 pub fn Factor.expanded(self) -> Poly { @base.pow(@power) }
 pub fn Factorization.factors(self) -> List<Factor> { @simple + @unsplit }
 
+pub spec fn product_at(factors: [Factor], x: Int) -> Int {
+  last = factors.last() else return 1
+  product_at(factors[..factors.size - 1], x) * last.base.at(x).power(last.power)
+}
+
 pub fn product(factors: [Factor]) -> Poly {
+  claim every x: Int { result.at(x) == product_at(factors, x) }
+
   var total = Poly.constant(one)
-  for factor in factors { total = total.mul(factor.expanded()) }
+  for done, factor in factors {
+    invariant every x: Int { total.at(x) == product_at(factors[..done], x) }
+
+    total = total.mul(factor.expanded())
+  }
+
   total
 }
 
@@ -68,7 +80,7 @@ fn take_simple_factors(edit rest: Poly) -> List<Poly> {
       continue
     }
 
-    linear = recover([root.real.neg(), one], lead, found.modulus)
+    linear = recover([root.real.neg(), copy one], lead, found.modulus)
     if divide_out(edit rest, linear) {
       factors.push(linear)
     } else {
@@ -78,7 +90,7 @@ fn take_simple_factors(edit rest: Poly) -> List<Poly> {
   }
 
   for (a, b) in pairs {
-    quadratic = recover([a.mul(b).real, a.add(b).real.neg(), one], lead, found.modulus)
+    quadratic = recover([a.mul(b).real, a.add(b).real.neg(), copy one], lead, found.modulus)
     if divide_out(edit rest, quadratic) { factors.push(quadratic) }
   }
 

@@ -102,7 +102,7 @@ fn lift(poly: Poly, take starts: List<Start>, prime: Int, bound: Integer) -> Roo
 fn value(poly: Poly, at: Complex, modulus: Integer) -> Complex {
   var total = Complex.of(0, 0)
   for coefficient in reverse poly.coefficients {
-    total = total.mul(at).add(Complex { real: coefficient, imaginary: zero }).modulo(modulus)
+    total = total.mul(at).add(Complex { real: coefficient, imaginary: copy zero }).modulo(modulus)
   }
 
   total

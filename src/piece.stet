@@ -1,0 +1,96 @@
+// Fractions over factored denominators, and the check that some of them add up to a given one.
+import big { Integer }
+import ./factor { Factor, product, product_at }
+import ./fraction { Fraction }
+import ./integers { one, zero }
+import ./poly { Poly }
+import ./ratio_poly { RatioPoly }
+
+// A polynomial divided by the product of some factors. With none, it's just the polynomial.
+pub data Piece { top: RatioPoly, factors: List<Factor> = [] }
+
+// A rational number, which needn't be in lowest terms.
+pub spec data Value { top: Int, bottom: Int }
+
+pub spec fn Piece.at(self, x: Int) -> Value {
+  Value { top: @top.top.at(x), bottom: @top.bottom.value() * product_at(@factors, x) }
+}
+
+pub spec fn sum_at(pieces: [Piece], x: Int) -> Value {
+  last = pieces.last() else return Value { top: 0, bottom: 1 }
+  a = sum_at(pieces[..pieces.size - 1], x)
+  b = last.at(x)
+  Value { top: a.top * b.bottom + b.top * a.bottom, bottom: a.bottom * b.bottom }
+}
+
+// Is the value defined, and equal to top/bottom?
+pub spec fn Value.equals(self, top: Int, bottom: Int) -> Bool {
+  @bottom != 0 and @top * bottom == top * @bottom
+}
+
+// Wherever the fraction is defined, so is every piece, and their sum equals it. An Int has more
+// values than any polynomial here has roots, so they're then equal as functions of any real x.
+pub spec fn is_sum_of(fraction: Fraction, pieces: [Piece]) -> Bool {
+  every x: Int {
+    if fraction.bottom.at(x) != 0 {
+      sum_at(pieces, x).equals(fraction.top.at(x), fraction.bottom.at(x))
+    }
+  }
+}
+
+// Puts the pieces over the fraction's denominator, and compares the numerators.
+pub fn adds_up(pieces: [Piece], fraction: Fraction) -> Bool {
+  claim if result { is_sum_of(fraction, pieces) }
+
+  scale = common_scale(pieces)
+  if scale.is_zero() { return false }
+  common = fraction.bottom.scale(scale)
+
+  var total = Poly.constant(zero)
+  for done, piece in pieces {
+    invariant every x: Int {
+      if common.at(x) != 0 { sum_at(pieces[..done], x).equals(total.at(x), common.at(x)) }
+    }
+
+    top = piece.top_over(common) else return false
+    prove every x: Int {
+      if common.at(x) != 0 {
+        sum_at(pieces[..done + 1], x).equals(total.at(x) + top.at(x), common.at(x))
+      }
+    } by {
+      tops_add(sum_at(pieces[..done], x), piece.at(x), total.at(x), top.at(x), common.at(x))
+    }
+
+    total = total.add(top)
+  }
+
+  total == fraction.top.scale(scale)
+}
+
+fn common_scale(pieces: [Piece]) -> Integer {
+  var scale = one
+  for piece in pieces { scale = integers.lcm(scale, piece.top.bottom) }
+  scale
+}
+
+// Returns the piece's numerator when it's written over `common`, or none if it can't be.
+fn Piece.top_over(self, common: Poly) -> Poly? {
+  claim if result is some(top) {
+    every x: Int {
+      if common.at(x) != 0 { @at(x).equals(top.at(x), common.at(x)) }
+    }
+  }
+
+  bottom = product(@factors).scale(@top.bottom)
+  if bottom.is_zero() { return none }
+
+  // Division isn't proved, so its answer is multiplied back.
+  cofactor = try common.divide_evenly(bottom)
+  if bottom.mul(cofactor) != common { return none }
+  @top.top.mul(cofactor)
+}
+
+proof fn tops_add(a: Value, b: Value, a_top: Int, b_top: Int, common: Int) {
+  require a.equals(a_top, common), b.equals(b_top, common)
+  claim (a.top * b.bottom + b.top * a.bottom) * common == (a_top + b_top) * (a.bottom * b.bottom)
+}
