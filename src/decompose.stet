@@ -1,0 +1,93 @@
+// Splits a fraction into a whole part, simple fractions, and a rest that can't be split.
+import ./factor { Factor, factorize, product }
+import ./fraction { Fraction }
+import ./integers { one }
+import ./piece { Piece, adds_up, is_sum_of }
+import ./poly { Poly }
+import ./ratio { Ratio }
+import ./ratio_poly { RatioPoly }
+
+// A fraction over a power of a linear or quadratic base. Its top has a lower degree than the base.
+pub data Simple { top: RatioPoly, factor: Factor }
+
+pub fn Simple.piece(self) -> Piece { Piece { top: @top, factors: [@factor] } }
+
+pub type Decomposition {
+  pub readonly whole: RatioPoly,
+  pub readonly proper: Piece,  // This is what the whole part leaves, and what the rest add up to.
+  pub readonly simple: List<Simple>,  // There's one for each power of a base, even if its top is 0.
+  pub readonly unsolved: Piece?,
+}
+
+// Lists everything that the fraction was split into, in the order that it's written.
+pub fn Decomposition.pieces(self) -> List<Piece> {
+  var pieces: List<Piece> = [Piece { top: @whole }]
+  for simple in @simple { pieces.push(simple.piece()) }
+  if @unsolved is some(unsolved) { pieces.push(unsolved) }
+  pieces
+}
+
+pub fn decompose(given: Fraction) -> Decomposition {
+  claim is_sum_of(given, result.pieces())
+
+  found = split(given.in_lowest_terms())
+  if not adds_up(found.pieces(), given) { panic("the pieces add back to the fraction") }
+  found
+}
+
+fn split(fraction: Fraction) -> Decomposition {
+  division = RatioPoly(fraction.top).divide(fraction.bottom)
+  factorization = factorize(fraction.bottom)
+  remainder = division.remainder.scale(Ratio(one, factorization.constant))
+
+  // What's still to be split is `top` over `bottom`.
+  var top = copy remainder, bottom = fraction.bottom.primitive(), simple = List<Simple>()
+  for factor in factorization.simple {
+    bottom = bottom.without_factor(factor.expanded())
+    simple.append(split_off(edit top, factor, bottom))
+  }
+
+  Decomposition {
+    whole: division.quotient,
+    proper: Piece { top: remainder, factors: factorization.factors() },
+    simple,
+    unsolved: if factorization.unsplit.is_empty() {
+      none
+    } else {
+      Piece { top, factors: factorization.unsplit }
+    },
+  }
+}
+
+// Takes the simple fractions for `factor` out of top/(factor · others), which leaves top/others.
+//
+// This is the cover-up method. Over the highest power, the numerator has to equal top/others at the
+// base's roots. Subtracting that fraction cancels one power of the base, and the next is found in
+// the same way.
+fn split_off(edit top: RatioPoly, factor: Factor, others: Poly) -> List<Simple> {
+  base = factor.base
+  reciprocal = reciprocal_modulo(others, base)
+  var found = List<Simple>()
+  for power in reverse 1..=factor.power {
+    numerator = top.mul(reciprocal.top).scale(Ratio(one, reciprocal.bottom)).divide(base).remainder
+    top = top.sub(numerator.mul(others)).divide(base).quotient
+    found.push(Simple { top: numerator, factor: Factor { base, power } })
+  }
+
+  found.reversed()
+}
+
+// Returns what equals 1/poly at the roots of a linear or quadratic base, by rationalizing.
+fn reciprocal_modulo(poly: Poly, base: Poly) -> RatioPoly {
+  reduced = RatioPoly(poly).divide(base).remainder
+
+  // The roots of ax^2 + bx + c add up to -b/a, so at one root, px + q has the conjugate
+  // p(-b/a - x) + q. This is `a` times that, and a constant if the base is linear.
+  p = reduced.top.coefficient(1)
+  q = reduced.top.coefficient(0)
+  a = base.leading()
+  conjugate = Poly([q.mul(a).sub(p.mul(base.coefficient(1))), p.mul(a).neg()])
+
+  norm = reduced.mul(conjugate).divide(base).remainder.coefficient(0)
+  RatioPoly(conjugate).scale(Ratio.of(1).div(norm))
+}
