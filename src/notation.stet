@@ -1,8 +1,10 @@
 // Writes algebra on one line. Whatever follows a / is one number, power or group, so it reads one
 // way only. A negative term starts with its minus sign.
 import big { Integer }
+import ./factor { Factor }
 import ./fraction { Fraction }
 import ./integers { one }
+import ./piece { Piece }
 import ./poly { Poly }
 import ./ratio { Ratio }
 import ./ratio_poly { RatioPoly }
@@ -80,6 +82,21 @@ pub fn Notation.fraction(self, fraction: Fraction) -> Text {
   if top.is_zero() or bottom.degree() == 0 { return @ratio_poly(RatioPoly(top, bottom.leading())) }
   is_bare_power = bottom.leading() == one and bottom.coefficients.count(n => not n.is_zero()) == 1
   "{@numerator(top)}/{if is_bare_power { @poly(bottom) } else { "({@poly(bottom)})" }}"
+}
+
+pub fn Notation.piece(self, piece: Piece) -> Text {
+  if piece.top.is_zero() or piece.factors.is_empty() { return @ratio_poly(piece.top) }
+  "{@numerator(piece.top.top)}/{@denominator(piece.top.bottom, piece.factors)}"
+}
+
+pub fn Notation.denominator(self, constant: Integer, factors: [Factor]) -> Text {
+  product = multiple(Ratio.whole(constant), @factors(factors))
+  if constant == one and factors.size == 1 { product } else { "({product})" }
+}
+
+// Writes the factors side by side, as in x^2(x - 1). With none, the text is empty.
+pub fn Notation.factors(self, factors: [Factor]) -> Text {
+  factors.map(factor => raised(grouped(@poly(factor.base)), factor.power)).join("")
 }
 
 // Brings any leading minus outside, as in -(x - 1).

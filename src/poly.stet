@@ -147,6 +147,20 @@ pub fn Poly.value_at(self, x: Ratio) -> Ratio {
   Ratio(top, bottom)
 }
 
+// Returns where a linear polynomial is zero.
+pub fn Poly.root(self) -> Ratio {
+  require @degree() == 1
+
+  Ratio(@coefficient(0).neg(), @leading())
+}
+
+// Returns b^2 - 4ac for ax^2 + bx + c.
+pub fn Poly.discriminant(self) -> Integer {
+  require @degree() == 2
+
+  @coefficient(1).pow(2).sub(@leading().mul(@coefficient(0)).mul_int(4))
+}
+
 // The greatest common divisor of the coefficients, with the sign of the leading one.
 pub fn Poly.content(self) -> Integer {
   var common = zero

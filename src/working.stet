@@ -1,6 +1,14 @@
 // Sets out a solution in numbered steps. The mathematics is done elsewhere.
+part working/splitting
+
+import ./decompose { Decomposition, decompose }
+import ./factor { Factor, product }
 import ./fraction { Fraction }
-import ./notation { Notation }
+import ./integers { one }
+import ./notation { Notation, grouped, multiple, raised, sum }
+import ./piece { Piece }
+import ./poly { Poly }
+import ./ratio { Ratio }
 
 pub type Working { notation: Notation, text: Text = "", steps: Int = 0 }
 
@@ -8,6 +16,7 @@ pub fn show(given: Fraction, variable: Str) -> Text {
   var working = Working { notation: Notation { variable } }
   working.text.add("{working.integral(working.notation.fraction(given))}\n")
   working.cancel(given)
+  working.split(given.in_lowest_terms(), decompose(given))
   working.text
 }
 

@@ -1,0 +1,48 @@
+import ./samples { fraction_of }
+
+fn shown(text: Str) -> Text { show(fraction_of(text), "x") }
+
+test "the working divides, factors and solves for the numerators" {
+  expect shown("(x^4 - 2x^2 + 4x + 1)/(x^3 - x^2 - x + 1)").starts_with("""
+    ∫ (x^4 - 2x^2 + 4x + 1)/(x^3 - x^2 - x + 1) dx
+
+    1. Divide out the whole part
+       (x^4 - 2x^2 + 4x + 1)/(x^3 - x^2 - x + 1) = x + 1 + 4x/(x^3 - x^2 - x + 1)
+
+    2. Factor the denominator
+       x^3 - x^2 - x + 1 = (x - 1)^2(x + 1)
+
+    3. Give each power of each factor a fraction
+       4x/((x - 1)^2(x + 1)) = A/(x - 1) + B/(x - 1)^2 + C/(x + 1)
+       Multiply through by the denominator:
+          4x = A(x - 1)(x + 1) + B(x + 1) + C(x - 1)^2
+
+    4. Solve for the numerators
+       Put x = 1: 4 = 2B, so B = 2.
+       Put x = -1: -4 = 4C, so C = -1.
+       Match the coefficients of each power of x:
+          x^2: 0 = A + C
+          x:   4 = B - 2C
+          1:   0 = -A + B + C
+       These give A = 1.
+
+    5. Write out the pieces, which add back to the fraction exactly
+       (x^4 - 2x^2 + 4x + 1)/(x^3 - x^2 - x + 1)
+       = x + 1 + 1/(x - 1) + 2/(x - 1)^2 - 1/(x + 1)
+    """)
+}
+
+test "a number in the denominator is cleared along with the factors" {
+  working = shown("1/(2x^3 + 2x)")
+  expect working.contains("1/(2x(x^2 + 1)) = A/x + (Bx + C)/(x^2 + 1)\n")
+  expect working.contains("1 = 2A(x^2 + 1) + 2(Bx + C)x\n")
+}
+
+test "a fraction that's already simple isn't solved for" {
+  expect not shown("3/(x + 1)^2").contains("Solve")
+  expect not shown("x/(x^2 + 1)").contains("Solve")
+}
+
+test "unknowns are numbered when the letters run out" {
+  expect shown("1/(x^20(x + 1))").contains("A_20/x^20 + A_21/(x + 1)")
+}
