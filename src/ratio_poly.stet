@@ -35,6 +35,8 @@ pub fn RatioPoly.scale(self, factor: Ratio) -> RatioPoly {
 
 pub fn RatioPoly.mul(self, other: Poly) -> RatioPoly { RatioPoly(@top.mul(other), @bottom) }
 
+pub fn RatioPoly.derivative(self) -> RatioPoly { RatioPoly(@top.derivative(), @bottom) }
+
 pub data LongDivision { quotient: RatioPoly, remainder: RatioPoly }
 
 pub fn RatioPoly.divide(self, divisor: Poly) -> LongDivision {
