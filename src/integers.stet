@@ -28,7 +28,35 @@ pub fn modulo(n: Integer, modulus: Integer) -> Integer {
   n.div_rem_floor(modulus)?.remainder else panic("the modulus is positive")
 }
 
+// Returns s and d such that √n = s√d, for a positive n. If n is a square, d is 1. Finding every
+// square factor is as hard as factoring, so the square of a large prime may be left in d.
+pub fn simplify_root(n: Integer) -> (Integer, Integer) {
+  var outside = copy one, inside = copy one, rest = copy n
+  for trial in 2..10_000 {
+    divisor = Integer.from_int(trial)
+    if divisor.mul(divisor).compare(rest) > 0 { break }
+    while divide(rest, divisor.mul(divisor)) is some(quotient) {
+      rest = quotient
+      outside = outside.mul(divisor)
+    }
+
+    if divide(rest, divisor) is some(quotient) {
+      rest = quotient
+      inside = inside.mul(divisor)
+    }
+  }
+
+  root = rest.magnitude.sqrt().to_integer()
+  if root.mul(root) == rest { (outside.mul(root), inside) } else { (outside, inside.mul(rest)) }
+}
+
 expect gcd(Integer.from_int(-12), Integer.from_int(18)) == Integer.from_int(6)
 expect lcm(Integer.from_int(4), Integer.from_int(6)) == Integer.from_int(12)
 expect divide(Integer.from_int(7), Integer.from_int(2)) is none
 expect divide(one, zero) is none
+
+test "a square factor comes out of a root" (square_of: u32) {
+  s = Integer.from_int(Int(square_of) + 1)
+  d = Integer.from_int(each(1, 2, 3, 30, 9973))
+  expect simplify_root(s.mul(s).mul(d)) == (s, d)
+}

@@ -1,6 +1,6 @@
 // Polynomials with rational coefficients, written over one common denominator.
 import big { Integer }
-import ./integers { exact_quotient, gcd, one }
+import ./integers { exact_quotient, gcd, lcm, one, zero }
 import ./poly { Poly }
 import ./ratio { Ratio }
 
@@ -37,6 +37,21 @@ pub fn RatioPoly.mul(self, other: Poly) -> RatioPoly { RatioPoly(@top.mul(other)
 
 pub fn RatioPoly.derivative(self) -> RatioPoly { RatioPoly(@top.derivative(), @bottom) }
 
+// Returns the antiderivative that's 0 at 0.
+pub fn RatioPoly.integral(self) -> RatioPoly {
+  var common = copy one
+  for power, coefficient in @top.coefficients {
+    if not coefficient.is_zero() { common = lcm(common, Integer.from_int(power + 1)) }
+  }
+
+  var raised: List<Integer> = [zero]
+  for power, coefficient in @top.coefficients {
+    raised.push(exact_quotient(coefficient.mul(common), Integer.from_int(power + 1)))
+  }
+
+  RatioPoly(Poly(raised), @bottom.mul(common))
+}
+
 pub data LongDivision { quotient: RatioPoly, remainder: RatioPoly }
 
 pub fn RatioPoly.divide(self, divisor: Poly) -> LongDivision {
@@ -61,4 +76,9 @@ test "equal polynomials compare equal, however they were made" (a: List<i8>, b: 
   f = RatioPoly(Poly.of(a.map(c => Int(c))), Integer.from_int(-1 - Int(n)))
   g = RatioPoly(Poly.of(b.map(c => Int(c))), Integer.from_int(6))
   expect f.add(g).sub(g) == f
+}
+
+test "differentiating undoes integrating" (coefficients: List<Int>) {
+  f = RatioPoly(Poly.of(coefficients), Integer.from_int(6))
+  expect f.integral().derivative() == f and f.integral().coefficient(0).is_zero()
 }
