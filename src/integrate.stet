@@ -61,13 +61,15 @@ fn integrate_simple(simple: Simple) -> PieceIntegral {
   var integral = Antiderivative(), steps = List<Step>()
   integral.add(substituted, multiple)
 
-  // Over a linear base, the top is always just a multiple of the derivative.
-  if constant.is_zero() { return PieceIntegral { simple, steps, integral } }
+  // Over a linear base, the top is just a multiple of the derivative, and no steps are needed.
+  if base.degree() == 1 { return PieceIntegral { simple, steps, integral } }
 
   if not multiple.is_zero() {
-    steps.push(:split_top(multiple, constant))
+    if simple.top != RatioPoly(base.derivative()) { steps.push(:split_top(multiple, constant)) }
     steps.push(:substitute(substituted))
   }
+
+  if constant.is_zero() { return PieceIntegral { simple, steps, integral } }
 
   var weight = copy constant
   for power in reverse 2..=simple.factor.power {

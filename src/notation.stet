@@ -1,6 +1,7 @@
 // Writes algebra on one line. Whatever follows a / is one number, power or group, so it reads one
 // way only. A negative term starts with its minus sign.
 import big { Integer }
+import ./antiderivative { Antiderivative, Square, Term }
 import ./factor { Factor }
 import ./fraction { Fraction }
 import ./integers { one }
@@ -103,4 +104,49 @@ pub fn Notation.factors(self, factors: [Factor]) -> Text {
 fn Notation.numerator(self, top: Poly) -> Text {
   sign = top.leading().sign()
   "{minus(sign)}{grouped(@poly(top.scale(Integer.from_int(sign))))}"
+}
+
+pub fn Notation.antiderivative(self, function: Antiderivative) -> Text {
+  sum(
+    function.fractions.map(fraction => @piece(fraction)) + function.terms.map(term => @term(term))
+  )
+}
+
+fn Notation.term(self, term: Term) -> Text {
+  match term.function {
+    :log(p) => {
+      is_positive = p.degree() == 2 and p.discriminant().sign() < 0
+      multiple(term.coefficient, if is_positive { "ln({@poly(p)})" } else { "ln|{@poly(p)}|" }, " ")
+    }
+    :arctan(Square { u, d }) =>
+      root_multiple(term.coefficient, d, arctan(@poly(u.top), u.bottom, d))
+    :log_ratio(Square { u, d }) => {
+      root_multiple(term.coefficient, d, log_ratio(@poly(u.top), u.bottom, d))
+    }
+  }
+}
+
+// Writes √d, which is empty if d is 1.
+fn root(d: Integer) -> Text {
+  if d == one { "" } else { "√{d}" }
+}
+
+// Writes a coefficient and √d before a function, as in -(2√3/3) arctan(2).
+fn root_multiple(coefficient: Ratio, d: Integer, function: Str) -> Text {
+  if d == one { return multiple(coefficient, function, " ") }
+  size = monomial(coefficient.abs(), root(d))
+  "{minus(coefficient.sign())}{if coefficient.is_whole() { size } else { "({size})" }} {function}"
+}
+
+// Writes arctan(u/√d), where u is top/bottom.
+fn arctan(top: Str, bottom: Integer, d: Integer) -> Text {
+  if bottom == one and d == one { return "arctan({top})" }
+  divisor = multiple(Ratio.whole(bottom), root(d))
+  "arctan({grouped(top)}/{if bottom == one or d == one { divisor } else { "({divisor})" }})"
+}
+
+// Writes ln|(u - √d)/(u + √d)|, where u is top/bottom.
+fn log_ratio(top: Str, bottom: Integer, d: Integer) -> Text {
+  offset = multiple(Ratio.whole(bottom), root(d))
+  "ln|({top} - {offset})/({top} + {offset})|"
 }

@@ -46,3 +46,42 @@ test "a fraction that's already simple isn't solved for" {
 test "unknowns are numbered when the letters run out" {
   expect shown("1/(x^20(x + 1))").contains("A_20/x^20 + A_21/(x + 1)")
 }
+
+fn answer(text: Str) -> Text { shown(text).cut_text("\nAnswer\n   ").1 else "no answer" }
+
+test "the working for a repeated quadratic names each rule that it uses" {
+  expect shown("(3x + 1)/(x^2 + x + 1)^2").contains("""
+    2. Integrate each piece
+       For (3x + 1)/(x^2 + x + 1)^2:
+          Bring out the derivative of x^2 + x + 1: 3x + 1 = (3/2)(2x + 1) - 1/2
+          By substitution, ∫ (2x + 1)/(x^2 + x + 1)^2 dx = -1/(x^2 + x + 1)
+          By the reduction formula, ∫ 1/(x^2 + x + 1)^2 dx = (2x + 1)/(3(x^2 + x + 1)) + (2/3) ∫ 1/(x^2 + x + 1) dx
+          Complete the square: x^2 + x + 1 = (x + 1/2)^2 + 3/4
+          By the standard form, ∫ 1/(x^2 + x + 1) dx = (2√3/3) arctan((2x + 1)/√3)
+          So ∫ (3x + 1)/(x^2 + x + 1)^2 dx = -(x + 5)/(3(x^2 + x + 1)) - (2√3/9) arctan((2x + 1)/√3)
+    """)
+}
+
+test "answers match a table of integrals" {
+  expect answer("0") == "∫ 0 dx = C\n"
+  expect answer("x^2/2 + 1") == "∫ (x^2/2 + 1) dx = x^3/6 + x + C\n"
+  expect answer("1/(3 - 2x)") == "∫ -1/(2x - 3) dx = -(1/2) ln|2x - 3| + C\n"
+  expect answer("1/x^3") == "∫ 1/x^3 dx = -1/(2x^2) + C\n"
+  expect answer("x/(x^2 + 1)") == "∫ x/(x^2 + 1) dx = (1/2) ln(x^2 + 1) + C\n"
+  expect answer("1/(4x^2 + 9)") == "∫ 1/(4x^2 + 9) dx = (1/6) arctan(2x/3) + C\n"
+  expect answer("1/(x^2 + 8)") == "∫ 1/(x^2 + 8) dx = (√2/4) arctan(x/(2√2)) + C\n"
+  expect answer("1/(x^2 - 2)") == "∫ 1/(x^2 - 2) dx = (√2/4) ln|(x - √2)/(x + √2)| + C\n"
+}
+
+test "the constant of integration is K if C was an unknown" {
+  expect answer("(1 - x + 2x^2 - x^3)/(x(x^2 + 1)^2)")
+    .ends_with(" = -1/(2(x^2 + 1)) + ln|x| - (1/2) ln(x^2 + 1) - arctan(x) + K\n")
+}
+
+test "a denominator that can't be split stays visibly unsolved" {
+  expect answer("1/(x(x^3 + 2))") == """
+    ∫ 1/(x^4 + 2x) dx = (1/2) ln|x| + ∫ -x^2/(2(x^3 + 2)) dx + K
+       UNSOLVED: an integral remains, because x^3 + 2 couldn't be split.
+
+    """
+}

@@ -1,0 +1,89 @@
+// The steps that lead from the pieces to their integrals.
+part of working
+
+fn Working.integrate(edit self, integral: Integral) {
+  parts = integral.parts
+  if parts.whole.is_zero() and integral.of_simple.is_empty() { return }
+
+  @step("Integrate each piece")
+  if not parts.whole.is_zero() {
+    @line(@equation(Piece { top: parts.whole }, @notation.antiderivative(integral.of_whole)))
+  }
+
+  // The powers of one quadratic share most of their steps, which are only shown once.
+  var shown = Set<Text>()
+  for each in integral.of_simple {
+    piece = each.simple.piece()
+    conclusion = @equation(piece, @notation.antiderivative(each.integral))
+    if each.steps.is_empty() {
+      @line(conclusion)
+      continue
+    }
+
+    @line("For {@notation.piece(piece)}:")
+    lines =
+      each.steps.flat_map(step => @explain(step, each.simple)).filter(line => not shown.has(line))
+    for line in lines { @line(line, 2) }
+    if not lines.any(line => line.ends_with(conclusion)) { @line("So {conclusion}", 2) }
+    shown.extend(lines)
+  }
+
+  if parts.unsolved is some(unsolved) {
+    @line("{@integral(@notation.piece(unsolved))} stays unsolved.")
+  }
+}
+
+fn Working.equation(self, integrand: Piece, result: Str) -> Text {
+  "{@integral(@notation.piece(integrand))} = {result}"
+}
+
+fn Working.explain(self, step: Step, simple: Simple) -> List<Text> {
+  base = simple.factor.base
+  match step {
+    :split_top(times, constant) => {
+      derivative = "({@notation.poly(base.derivative())})"
+      parts = sum([multiple(times, derivative), "{constant}"])
+      [
+        "Bring out the derivative of {@notation.poly(base)}: {@notation.ratio_poly(simple.top)} = {parts}",
+      ]
+    }
+    :substitute(integral) => {
+      piece = Piece { top: RatioPoly(base.derivative()), factors: [simple.factor] }
+      ["By substitution, {@equation(piece, @notation.antiderivative(integral))}"]
+    }
+    :lower_power(Reduction { power, fraction, multiple: times }) => {
+      lower = multiple(times, @integral(@notation.piece(reciprocal(base, power - 1))), " ")
+      [
+        "By the reduction formula, {@equation(reciprocal(base, power), sum([@notation.piece(fraction), lower]))}",
+      ]
+    }
+    :complete_square(integral) => {
+      standard =
+        "By the standard form, {@equation(reciprocal(base, 1), @notation.antiderivative(integral))}"
+      if base.coefficient(1).is_zero() { [standard] } else { [@completed_square(base), standard] }
+    }
+  }
+}
+
+fn reciprocal(base: Poly, power: Size) -> Piece {
+  Piece { top: RatioPoly(Poly.constant(one)), factors: [Factor { base, power }] }
+}
+
+fn Working.completed_square(self, quadratic: Poly) -> Text {
+  vertex = quadratic.derivative().root()
+  square = "({sum([@notation.variable, "{vertex.neg()}"])})^2"
+  form = sum([multiple(Ratio.whole(quadratic.leading()), square), "{quadratic.value_at(vertex)}"])
+  "Complete the square: {@notation.poly(quadratic)} = {form}"
+}
+
+fn Working.solved_and_unsolved(self, integral: Integral) -> Text {
+  solved = @notation.antiderivative(integral.solved)
+  unsolved = integral.parts.unsolved else return solved
+  sum([solved, @integral(@notation.piece(unsolved))])
+}
+
+fn Working.note_unsolved(edit self, parts: Decomposition) {
+  unsolved = parts.unsolved else return
+  bases = unsolved.factors.map(factor => @notation.poly(factor.base)).join(" and ")
+  @line("UNSOLVED: an integral remains, because {bases} couldn't be split.")
+}
