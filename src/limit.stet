@@ -1,0 +1,87 @@
+// The ends of an interval.
+import big { Integer }
+import ./integers { one, zero }
+import ./ratio { Ratio }
+
+pub type Limit = minus_infinity | finite(Ratio) | infinity
+
+pub spec fn is_between(low: Limit, x: Ratio, high: Limit) -> Bool {
+  is_above = match low {
+    :minus_infinity => true
+    :finite(a) => is_at_most(a, x)
+    :infinity => false
+  }
+
+  is_below = match high {
+    :minus_infinity => false
+    :finite(b) => is_at_most(x, b)
+    :infinity => true
+  }
+
+  is_above and is_below
+}
+
+pub spec fn is_at_most(a: Ratio, b: Ratio) -> Bool {
+  a.top.value() * b.bottom.value() <= b.top.value() * a.bottom.value()
+}
+
+// As fractions, the infinite limits are -1/0 and 1/0.
+pub fn Limit.top(self) -> Integer {
+  match self {
+    :minus_infinity => one.neg()
+    :finite(x) => x.top
+    :infinity => one
+  }
+}
+
+pub fn Limit.bottom(self) -> Integer {
+  if self is :finite(x) { x.bottom } else { zero }
+}
+
+pub fn Limit.is_finite(self) -> Bool { self is :finite(_) }
+
+pub fn Limit.is_before(self, other: Limit) -> Bool {
+  match (self, other) {
+    (:finite(a), :finite(b)) => a.top.mul(b.bottom).compare(b.top.mul(a.bottom)) < 0
+    (:infinity, _) | (_, :minus_infinity) => false
+    else => true
+  }
+}
+
+// Returns a number strictly between the two. Towards an infinite limit, each is over twice the
+// last.
+pub fn split_point(low: Limit, high: Limit) -> Ratio {
+  match (low, high) {
+    (:finite(a), :finite(b)) => a.add(b).mul(Ratio.of(1, 2))
+    (:finite(a), _) => a.add(a.abs()).add(Ratio.of(1))
+    (_, :finite(b)) => b.sub(b.abs()).sub(Ratio.of(1))
+    else => Ratio.of(0)
+  }
+}
+
+Limit is Shown {
+  fn text(self) -> Text {
+    match self {
+      :minus_infinity => "-∞"
+      :finite(x) => "{x}"
+      :infinity => "∞"
+    }
+  }
+}
+
+test "limits are in order, with a split point between any two" {
+  limits: List<Limit> = [
+    :minus_infinity,
+    :finite(Ratio.of(-7, 2)),
+    :finite(Ratio.of(0)),
+    :finite(Ratio.of(1, 3)),
+    :infinity,
+  ]
+  i = each(0..5)
+  j = each(0..5)
+  expect limits[i].is_before(limits[j]) == (i < j)
+  middle = Limit.finite(split_point(limits[i], limits[j]))
+  if i < j {
+    expect limits[i].is_before(middle) and middle.is_before(limits[j])
+  }
+}

@@ -1,0 +1,207 @@
+// Finds where a polynomial is zero in an interval, exactly and without factoring it.
+//
+// Every x between a/b and c/d is (cu + av)/(du + bv) for some u and v that aren't negative. Putting
+// that into the polynomial gives one in u and v. If its coefficients all have one sign, there's no
+// zero between, and if they change sign once, there's just one (Descartes' rule of signs).
+// Otherwise the interval is split in two.
+part proofs/zeros
+
+import big { Integer }
+import ./integers { one, zero }
+import ./limit { Limit, is_between, split_point }
+import ./poly { Poly }
+import ./ratio { Ratio }
+
+pub spec fn item(coefficients: [Integer], at: Int) -> Int {
+  if 0 <= at < coefficients.size { coefficients[at].value() } else { 0 }
+}
+
+// The value at top/bottom of the first `size` coefficients, times bottom^(size - 1).
+pub spec fn form(coefficients: [Integer], size: Int, top: Int, bottom: Int) -> Int {
+  if size <= 0 { return 0 }
+  form(coefficients, size - 1, top, bottom) * bottom
+    + item(coefficients, size - 1) * top.power(size - 1)
+}
+
+pub spec fn has_sign(poly: Poly, sign: Int, low: Limit, high: Limit) -> Bool {
+  every x: Ratio {
+    if is_between(low, x, high) {
+      sign * form(poly.coefficients, poly.coefficients.size, x.top.value(), x.bottom.value()) > 0
+    }
+  }
+}
+
+// It's positive at every rational number from `low` to `high`, or negative at them all. Without a
+// repeated factor, a polynomial changes sign at each zero, so then it has no irrational one either.
+pub spec fn keeps_sign(poly: Poly, low: Limit, high: Limit) -> Bool {
+  has_sign(poly, 1, low, high) or has_sign(poly, -1, low, high)
+}
+
+// There's one zero between these, or at one of them.
+pub data Bracket { low: Limit, high: Limit }
+
+// Brackets each zero, from left to right. The polynomial mustn't have a repeated factor, nor a
+// rational root unless it's linear.
+pub fn find(poly: Poly, low: Limit, high: Limit) -> List<Bracket> {
+  require poly.degree() >= 1, low.is_before(high)
+  claim if result.is_empty() { keeps_sign(poly, low, high) }
+
+  var found = List<Bracket>(), left = copy low, rights: List<Limit> = [high]
+  var sign = sign_at(poly, low)
+  while rights.last() is some(last) {
+    invariant if rights.is_empty() { left == high } else { rights[0] == high }
+    invariant -1 <= sign <= 1
+    invariant if found.is_empty() {
+      left == low or (sign != 0 and has_sign(poly, sign, low, left))
+    }
+
+    right = copy last
+    signs = signs_between(poly, left, right)
+    right_sign = signs[signs.size - 1]
+    if sign != 0 and is_proper(left, right) and signs.all(each => each == sign) {
+      proof if left != low and found.is_empty() { intervals_join(poly, sign, low, left, right) }
+    } else if sign * right_sign <= 0 and sign_changes(signs) <= 1 {
+      found.push(Bracket { low: left, high: right })
+      sign = right_sign
+    } else {
+      rights.push(:finite(split_point(left, right)))
+      continue
+    }
+
+    left = right
+    _ = rights.pop()
+  }
+
+  found
+}
+
+// At an infinite limit, this is the sign that the polynomial ends up with.
+pub fn sign_at(poly: Poly, limit: Limit) -> Int {
+  claim -1 <= result <= 1
+
+  match limit {
+    :finite(x) => poly.value_at(x).sign()
+    :minus_infinity if poly.degree() % 2 == 1 => -poly.leading().sign()
+    else => poly.leading().sign()
+  }
+}
+
+// Returns a number within `tolerance` of the bracket's zero.
+pub fn Bracket.narrow(self, poly: Poly, tolerance: Ratio) -> Ratio {
+  var low = copy @low, high = copy @high
+  sign = sign_at(poly, low)
+  loop {
+    middle = split_point(low, high)
+    if low is :finite(a) and high is :finite(b) and b.sub(a).sub(tolerance).sign() < 0 {
+      return middle
+    }
+
+    if poly.value_at(middle).sign() * sign > 0 {
+      low = :finite(middle)
+    } else {
+      high = :finite(middle)
+    }
+  }
+}
+
+// The substitution covers an interval that has some length and at least one finite end.
+fn is_proper(low: Limit, high: Limit) -> Bool {
+  claim result == (gap(low, high) > 0)
+
+  low.top().mul(high.bottom()).compare(high.top().mul(low.bottom())) < 0
+}
+
+fn sign_changes(signs: [Int]) -> Int {
+  nonzero = signs.filter(sign => sign != 0)
+  max(nonzero.chunks_by(sign => sign).size - 1, 0)
+}
+
+// Returns the signs of the coefficients after the substitution, from the low end to the high.
+fn signs_between(poly: Poly, low: Limit, high: Limit) -> List<Int> {
+  require poly.degree() >= 1
+  claim result.size == poly.coefficients.size and every sign in result { -1 <= sign <= 1 }
+  claim every sign in -1..=1 {
+    if sign != 0 and gap(low, high) > 0 and result.all(each => each == sign) {
+      has_sign(poly, sign, low, high)
+    }
+  }
+
+  substituted = substitute(poly.coefficients, low, high)
+  signs = substituted.map(coefficient => coefficient.sign())
+  prove every sign in -1..=1 {
+    if sign != 0 and gap(low, high) > 0 and signs.all(each => each == sign) {
+      has_sign(poly, sign, low, high)
+    }
+  } by {
+    prove every i in 0..substituted.size { signs[i] == sign and sign * item(substituted, i) > 0 }
+    one_sign_is_enough(poly, substituted, sign, low, high)
+  }
+
+  signs
+}
+
+// Works out the polynomial in u and v, by Horner's rule from the constant term up.
+fn substitute(coefficients: [Integer], low: Limit, high: Limit) -> List<Integer> {
+  claim result.size == coefficients.size
+  claim every x: Ratio { is_substituted(result, coefficients, low, high, x) }
+
+  var total = List<Integer>(), top_power: List<Integer> = [one]
+  for done, coefficient in coefficients {
+    invariant total.size == done and top_power.size == done + 1
+    invariant every x: Ratio { is_substituted(total, coefficients, low, high, x) }
+    invariant every x: Ratio {
+      in_u_and_v(top_power, low, high, x) == mixed_top(low, high, x).power(done)
+    }
+
+    widened = times_linear(total, high.bottom(), low.bottom())
+    next_total = List.filled_by(done + 1, at => widened[at].add(coefficient.mul(top_power[at])))
+    next_power = times_linear(top_power, high.top(), low.top())
+    prove every x: Ratio { is_substituted(next_total, coefficients, low, high, x) } by {
+      linear_multiplies(
+        total,
+        widened,
+        high.bottom().value(),
+        low.bottom().value(),
+        u(low, x),
+        v(high, x),
+      )
+      forms_add(
+        widened,
+        top_power,
+        next_total,
+        coefficient.value(),
+        done + 1,
+        u(low, x),
+        v(high, x),
+      )
+    }
+
+    prove every x: Ratio {
+      in_u_and_v(next_power, low, high, x) == mixed_top(low, high, x).power(done + 1)
+    } by {
+      linear_multiplies(
+        top_power,
+        next_power,
+        high.top().value(),
+        low.top().value(),
+        u(low, x),
+        v(high, x),
+      )
+    }
+
+    total = next_total
+    top_power = next_power
+  }
+
+  total
+}
+
+// Multiplies a polynomial in u and v by su + tv.
+fn times_linear(coefficients: [Integer], s: Integer, t: Integer) -> List<Integer> {
+  claim is_times_linear(coefficients, result, s.value(), t.value())
+
+  List.filled_by(coefficients.size + 1, at => {
+    from_u = if at > 0 { s.mul(coefficients[at - 1]) } else { copy zero }
+    if at < coefficients.size { from_u.add(t.mul(coefficients[at])) } else { from_u }
+  })
+}
