@@ -2,6 +2,7 @@
 // way only. A negative term starts with its minus sign.
 import big { Integer }
 import ./antiderivative { Antiderivative, Square, Term }
+import ./exact { Amount, Exact }
 import ./factor { Factor }
 import ./fraction { Fraction }
 import ./integers { one }
@@ -123,6 +124,19 @@ fn Notation.term(self, term: Term) -> Text {
     :log_ratio(Square { u, d }) => {
       root_multiple(term.coefficient, d, log_ratio(@poly(u.top), u.bottom, d))
     }
+  }
+}
+
+pub fn exact_value(value: Exact) -> Text { sum(value.amounts.map(each => amount(each))) }
+
+fn amount(amount: Amount) -> Text {
+  coefficient = amount.coefficient
+  match amount.constant {
+    :unit => "{coefficient}"
+    :log(ratio) => multiple(coefficient, "ln({ratio})", " ")
+    :log_ratio(u, d) => root_multiple(coefficient, d, log_ratio("{u.top}", u.bottom, d))
+    :arctan(u, d) => root_multiple(coefficient, d, arctan("{u.top}", u.bottom, d))
+    :pi(d) => monomial(coefficient, "π{root(d)}")
   }
 }
 
