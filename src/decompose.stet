@@ -27,10 +27,14 @@ pub fn Decomposition.pieces(self) -> List<Piece> {
   pieces
 }
 
+pub fn Decomposition.whole_and_proper(self) -> List<Piece> { [Piece { top: @whole }, @proper] }
+
 pub fn decompose(given: Fraction) -> Decomposition {
+  claim is_sum_of(given, result.whole_and_proper())
   claim is_sum_of(given, result.pieces())
 
   found = split(given.in_lowest_terms())
+  if not adds_up(found.whole_and_proper(), given) { panic("dividing and factoring keep the value") }
   if not adds_up(found.pieces(), given) { panic("the pieces add back to the fraction") }
   found
 }

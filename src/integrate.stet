@@ -36,6 +36,7 @@ pub fn Integral.derivative(self) -> List<Piece> {
 }
 
 pub fn integrate(given: Fraction) -> Integral {
+  claim is_sum_of(given, result.parts.whole_and_proper())
   claim is_sum_of(given, result.parts.pieces())
   claim is_sum_of(given, result.derivative())
 

@@ -1,0 +1,99 @@
+// Decides whether a definite integral converges, and evaluates it only if it does.
+import ./exact { Exact, value_at }
+import ./factor { Factor, factorize }
+import ./fraction { Fraction }
+import ./integrate { Integral, integrate }
+import ./limit { Limit }
+import ./piece { Piece, is_sum_of }
+import ./poly { Poly }
+import ./zeros { Bracket, keeps_sign }
+
+// The limits may be in either order.
+pub data Limits { from: Limit, to: Limit }
+
+pub fn Limits.low(self) -> read Limit {
+  if @to.is_before(@from) { @to } else { @from }
+}
+
+pub fn Limits.high(self) -> read Limit {
+  if @to.is_before(@from) { @from } else { @to }
+}
+
+pub fn Limits.are_finite(self) -> Bool { @from.is_finite() and @to.is_finite() }
+
+// A zero of one factor of the denominator.
+pub data Zero { base: Poly, bracket: Bracket }
+
+pub type Outcome =
+  | no_length
+  | diverges_at(poles: List<Zero>)
+  | diverges_at_infinity
+  | converges(Convergent)
+
+pub data Convergent {
+  integral: Integral,
+  other_poles: List<Zero>,  // These are outside the limits.
+  holes: List<Zero>,        // The denominator is zero at these, but the numerator cancels that.
+
+  // This is none if the solved and unsolved pieces only converge when they're taken together.
+  evaluation: Evaluation?,
+}
+
+// These are values of the solved part of the integral.
+pub data Evaluation { at_from: Exact, at_to: Exact, difference: Exact }
+
+pub spec fn have_no_zero(factors: [Factor], limits: Limits) -> Bool {
+  every factor in factors { keeps_sign(factor.base, limits.low(), limits.high()) }
+}
+
+pub fn examine(given: Fraction, limits: Limits) -> Outcome {
+  // An integral only gets a value if the function is a polynomial plus a fraction whose denominator
+  // is never zero between the limits.
+  claim if result is :converges(found) {
+    is_sum_of(given, found.integral.parts.whole_and_proper())
+      and have_no_zero(found.integral.parts.proper.factors, limits)
+  }
+
+  claim (result is :no_length)
+    == not (limits.from.is_before(limits.to) or limits.to.is_before(limits.from))
+
+  if not limits.low().is_before(limits.high()) { return :no_length }
+
+  integral = integrate(given)
+  parts = integral.parts
+  poles = zeros_of(parts.proper.factors, limits)
+  if not poles.is_empty() { return :diverges_at(poles) }
+
+  if not limits.are_finite() and not (parts.whole.is_zero() and dies_away(parts.proper)) {
+    return :diverges_at_infinity
+  }
+
+  is_tangled = not limits.are_finite() and parts.unsolved is some(piece) and not dies_away(piece)
+  :converges(Convergent {
+    integral,
+    other_poles: zeros_of(parts.proper.factors, Limits { from: :minus_infinity, to: :infinity }),
+    holes: zeros_of(factorize(given.common_factor()).factors(), limits),
+    evaluation: if is_tangled { none } else { evaluate(integral, limits) },
+  })
+}
+
+// Does it fall at least as fast as 1/x^2? Only then does its integral to infinity converge.
+fn dies_away(piece: Piece) -> Bool {
+  bottom_degree = piece.factors.sum(factor => factor.base.degree() * factor.power)
+  piece.top.is_zero() or piece.top.degree() + 2 <= bottom_degree
+}
+
+fn zeros_of(factors: [Factor], limits: Limits) -> List<Zero> {
+  claim if result.is_empty() { have_no_zero(factors, limits) }
+
+  factors.flat_map(factor => {
+    zeros.find(factor.base, limits.low(), limits.high())
+      .map(bracket => Zero { base: factor.base, bracket })
+  })
+}
+
+fn evaluate(integral: Integral, limits: Limits) -> Evaluation {
+  at_from = value_at(integral.solved, limits.from)
+  at_to = value_at(integral.solved, limits.to)
+  Evaluation { at_from, at_to, difference: at_to.sub(at_from) }
+}

@@ -1,0 +1,60 @@
+import ./ratio { Ratio }
+import ./samples { Base, Sample, fraction_of }
+
+fn at(top: Int, bottom: Int = 1) -> Limit { :finite(Ratio.of(top, bottom)) }
+
+fn outcome(text: Str, from: Limit, to: Limit) -> Outcome {
+  examine(fraction_of(text), Limits { from, to })
+}
+
+test "a pole makes the integral diverge, wherever it hides" {
+  expect outcome("1/x^2", at(-1), at(1)) is :diverges_at([_])
+  expect outcome("1/x", at(1), at(-1)) is :diverges_at([_])
+  expect outcome("1/x", at(0), at(1)) is :diverges_at([_])
+  expect outcome("1/(x^2 - 2)^2", at(-2), at(2)) is :diverges_at([_, _])
+  expect outcome("1/(x^3 - 2)^2", at(1), at(2)) is :diverges_at([_])
+  expect outcome("(x - 1)/(x - 1)^2", at(0), at(2)) is :diverges_at([_])
+}
+
+test "a hole or a near miss doesn't" {
+  expect outcome("(x^2 - 1)/(x - 1)", at(0), at(2)) is :converges(Convergent { holes: [_], .. })
+  expect outcome("1/(x^2 + 10^-40)", at(-1), at(1)) is :converges(Convergent { holes: [], .. })
+  expect outcome("1/(x^2 - 2)", at(0), at(141421356237309504, 100000000000000000)) is :converges(_)
+  expect outcome("1/(x^2 - 2)", at(0), at(141421356237309505, 100000000000000000))
+    is :diverges_at(_)
+}
+
+test "equal limits cross nothing" { expect outcome("1/x", at(0), at(0)) is :no_length }
+
+test "an infinite limit needs a function that dies away" {
+  expect outcome("x/(x^2 + 1)", :minus_infinity, :infinity) is :diverges_at_infinity
+  expect outcome("1 + 1/x^2", at(1), :infinity) is :diverges_at_infinity
+  expect outcome("1/x^2", at(1), :infinity) is :converges(Convergent { evaluation: some(_), .. })
+  expect outcome("0", at(1), :infinity) is :converges(_)
+  expect outcome("1/(x^4 + 1)", at(1), :infinity)
+    is :converges(Convergent { evaluation: some(_), .. })
+  expect outcome("1/(x(x^3 + 2))", at(1), :infinity)
+    is :converges(Convergent { evaluation: none, .. })
+}
+
+type Halves = Int where -6 <= it <= 6
+
+test "it diverges just when a root that isn't canceled is within the limits" (
+  sample: Sample,
+  from: Halves,
+  to: Halves,
+) {
+  if from == to { return }
+
+  // This numerator has no factor but `above`.
+  chosen = Sample { ..sample, top: [0, 0, 0, 7] }
+  has_pole = Base.all.any(base => {
+    below =
+      chosen.below.sum(each => if each is some((used, power)) and used == base { power } else { 0 })
+    above = if chosen.above == base { 1 } else { 0 }
+    below > above and base.roots.any(root => F64(min(from, to)) <= root * 2.0 <= F64(max(from, to)))
+  })
+
+  found = outcome(chosen.text(), at(from, 2), at(to, 2))
+  expect if has_pole { found is :diverges_at(_) } else { found is :converges(_) }
+}
