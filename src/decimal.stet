@@ -1,0 +1,105 @@
+// Decimal approximations. Exact answers often subtract huge, nearly equal terms, which would leave
+// nothing of a float, so this works in fixed point with as many bits as the terms need.
+import big { Integer }
+import ./exact { Constant, Exact }
+import ./integers { one, zero }
+import ./ratio { Ratio }
+
+const places = 10
+
+// These cover the decimal places, and leave ample room for the errors of rounding in a series.
+const spare_bits = 160
+
+pub fn of_ratio(value: Ratio) -> Text {
+  scaled = value.top.mul(Integer.from_int(10).pow(places)).div_rounded(value.bottom, :half_even)
+    else panic("a ratio's bottom isn't 0")
+  digits = scaled.magnitude.decimal().pad_start(places + 1, '0')
+  point = digits.size - places
+  "{if scaled.negative { "-" } else { "" }}{digits[..point]}.{digits[point..]}"
+}
+
+pub fn of_exact(value: Exact) -> Text {
+  var total = Ratio.of(0)
+  for amount in value.amounts {
+    // An error in the constant is multiplied by its coefficient, and by any √d.
+    bits = spare_bits + bit_length(amount.coefficient.top) + bit_length(radicand(amount.constant))
+    total = total.add(
+      amount.coefficient.mul(Ratio(Fixed { bits }.constant(amount.constant), one.shl(bits)))
+    )
+  }
+
+  of_ratio(total)
+}
+
+fn bit_length(n: Integer) -> Size { n.magnitude.bit_length() }
+
+fn radicand(constant: Constant) -> Integer {
+  match constant {
+    :unit | :log(_) => one
+    :log_ratio(_, d) | :arctan(_, d) | :pi(d) => d
+  }
+}
+
+// Arithmetic on integers that each stand for a number times 2^bits.
+data Fixed { bits: Size }
+
+fn Fixed.constant(self, constant: Constant) -> Integer {
+  root = @sqrt(radicand(constant).shl(@bits))
+  value = match constant {
+    :unit => @one()
+    :log(ratio) => @ln_ratio(ratio)
+    :log_ratio(u, d) => {
+      // This is |u^2 - d|/(u + √d)^2, which doesn't lose precision when u is close to √d.
+      above = u.mul(u).sub(Ratio.whole(d)).abs()
+      @ln_ratio(above).sub(@ln(@div(u.top, u.bottom).add(root)).mul_int(2))
+    }
+    :arctan(u, _) => @arctan(@div(@div(u.top, u.bottom), root))
+    :pi(_) => @arctan(@one()).mul_int(4)
+  }
+
+  @mul(root, value)
+}
+
+fn Fixed.one(self) -> Integer { one.shl(@bits) }
+fn Fixed.mul(self, a: Integer, b: Integer) -> Integer { a.mul(b).shr(@bits) }
+fn Fixed.div(self, a: Integer, b: Integer) -> Integer { truncated(a.shl(@bits), b) }
+fn Fixed.sqrt(self, a: Integer) -> Integer { a.magnitude.shl(@bits).sqrt().to_integer() }
+
+fn truncated(a: Integer, b: Integer) -> Integer {
+  a.div_rem_truncated(b)?.quotient else panic("the divisor isn't 0")
+}
+
+fn Fixed.ln_ratio(self, ratio: Ratio) -> Integer {
+  @ln(ratio.top.shl(@bits)).sub(@ln(ratio.bottom.shl(@bits)))
+}
+
+// Takes a number that's at least 1.
+fn Fixed.ln(self, a: Integer) -> Integer {
+  halvings = bit_length(a) - 1 - @bits
+  @ln_up_to_two(a.shr(halvings)).add(@ln_up_to_two(@one().mul_int(2)).mul_int(halvings))
+}
+
+// ln(a) = 2(y + y^3/3 + y^5/5 + …), where y = (a - 1)/(a + 1).
+fn Fixed.ln_up_to_two(self, a: Integer) -> Integer {
+  @odd_series(@div(a.sub(@one()), a.add(@one())), 1).mul_int(2)
+}
+
+// Takes a number that isn't negative. Halving the angle twice makes the series converge quickly.
+fn Fixed.arctan(self, tangent: Integer) -> Integer {
+  var y = copy tangent
+  for _ in 0..2 { y = @div(y, @one().add(@sqrt(@one().add(@mul(y, y))))) }
+  @odd_series(y, -1).mul_int(4)
+}
+
+// Adds up y + sign · y^3/3 + y^5/5 + sign · y^7/7 + …, for y from 0 to 1/2.
+fn Fixed.odd_series(self, y: Integer, sign: Int) -> Integer {
+  square = @mul(y, y)
+  var total = copy zero, power = copy y, divisor = 1
+  while not power.is_zero() {
+    total = total.add(truncated(power, Integer.from_int(divisor)))
+    power = @mul(power.abs(), square).mul_int(power.sign() * sign)
+    divisor += 2
+  }
+
+  total
+}
