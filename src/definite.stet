@@ -27,13 +27,18 @@ pub data Zero { base: Poly, bracket: Bracket }
 pub type Outcome =
   | no_length
   | diverges_at(poles: List<Zero>)
-  | diverges_at_infinity
+  | diverges_at_infinity(ZeroCheck)
   | converges(Convergent)
 
+// The denominator's zeros, when none of them is a pole between the limits.
+pub data ZeroCheck {
+  poles_outside: List<Zero>,
+  holes: List<Zero>,  // These are between the limits, but the numerator cancels them.
+}
+
 pub data Convergent {
+  zero_check: ZeroCheck,
   integral: Integral,
-  other_poles: List<Zero>,  // These are outside the limits.
-  holes: List<Zero>,        // The denominator is zero at these, but the numerator cancels that.
 
   // This is none if the solved and unsolved pieces only converge when they're taken together.
   evaluation: Evaluation?,
@@ -64,15 +69,19 @@ pub fn examine(given: Fraction, limits: Limits) -> Outcome {
   poles = zeros_of(parts.proper.factors, limits)
   if not poles.is_empty() { return :diverges_at(poles) }
 
+  zero_check = ZeroCheck {
+    poles_outside: zeros_of(parts.proper.factors, Limits { from: :minus_infinity, to: :infinity }),
+    holes: zeros_of(factorize(given.common_factor()).factors(), limits),
+  }
+
   if not limits.are_finite() and not (parts.whole.is_zero() and dies_away(parts.proper)) {
-    return :diverges_at_infinity
+    return :diverges_at_infinity(zero_check)
   }
 
   is_tangled = not limits.are_finite() and parts.unsolved is some(piece) and not dies_away(piece)
   :converges(Convergent {
+    zero_check,
     integral,
-    other_poles: zeros_of(parts.proper.factors, Limits { from: :minus_infinity, to: :infinity }),
-    holes: zeros_of(factorize(given.common_factor()).factors(), limits),
     evaluation: if is_tangled { none } else { evaluate(integral, limits) },
   })
 }

@@ -17,8 +17,10 @@ test "a pole makes the integral diverge, wherever it hides" {
 }
 
 test "a hole or a near miss doesn't" {
-  expect outcome("(x^2 - 1)/(x - 1)", at(0), at(2)) is :converges(Convergent { holes: [_], .. })
-  expect outcome("1/(x^2 + 10^-40)", at(-1), at(1)) is :converges(Convergent { holes: [], .. })
+  expect outcome("(x^2 - 1)/(x - 1)", at(0), at(2)) is :converges(found)
+    and found.zero_check.holes.size == 1
+  expect outcome("1/(x^2 + 10^-40)", at(-1), at(1)) is :converges(near)
+    and near.zero_check.holes.is_empty()
   expect outcome("1/(x^2 - 2)", at(0), at(141421356237309504, 100000000000000000)) is :converges(_)
   expect outcome("1/(x^2 - 2)", at(0), at(141421356237309505, 100000000000000000))
     is :diverges_at(_)
@@ -27,8 +29,8 @@ test "a hole or a near miss doesn't" {
 test "equal limits cross nothing" { expect outcome("1/x", at(0), at(0)) is :no_length }
 
 test "an infinite limit needs a function that dies away" {
-  expect outcome("x/(x^2 + 1)", :minus_infinity, :infinity) is :diverges_at_infinity
-  expect outcome("1 + 1/x^2", at(1), :infinity) is :diverges_at_infinity
+  expect outcome("x/(x^2 + 1)", :minus_infinity, :infinity) is :diverges_at_infinity(_)
+  expect outcome("1 + 1/x^2", at(1), :infinity) is :diverges_at_infinity(_)
   expect outcome("1/x^2", at(1), :infinity) is :converges(Convergent { evaluation: some(_), .. })
   expect outcome("0", at(1), :infinity) is :converges(_)
   expect outcome("1/(x^4 + 1)", at(1), :infinity)

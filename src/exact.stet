@@ -45,6 +45,10 @@ table place(constant: Constant) -> Int {
   :pi(_)           => 4
 }
 
+pub fn Exact.is_whole(self) -> Bool {
+  @amounts.all(amount => amount.constant is :unit and amount.coefficient.is_whole())
+}
+
 pub fn Exact.sub(self, other: Exact) -> Exact {
   Exact(
     @amounts

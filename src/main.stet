@@ -2,15 +2,22 @@
 import cli
 import io
 import system
+import ./definite { Limits }
+import ./limit { Limit }
 import ./parse
+import ./ratio { Ratio }
 import ./working
 
 // Splits a ratio of polynomials into partial fractions and integrates it, showing each step.
 data Options {
   fraction: cli.AnyText,  // in quotes, such as "(3x + 1)/(x(x - 1)^2)"
+  from: cli.AnyText?,     // where a definite integral starts, such as 2, -0.5, 1/3 or -inf
+  to: cli.AnyText?,       // where it ends
 }
 
-Options is cli.Cli { fraction as "FRACTION" }
+Options is cli.Cli {
+  fraction as "FRACTION", from as "--from LIMIT", to as "--to LIMIT"
+}
 
 // Says what's wrong with the command line.
 data Refusal { message: Text }
@@ -21,9 +28,28 @@ fn read_formula(name: Str, text: Str) -> parse.Formula {
   }
 }
 
+fn read_limit(name: Str, text: Str) -> Limit {
+  if text is "inf" | "+inf" | "∞" | "+∞" { return :infinity }
+  if text is "-inf" | "-∞" | "−∞" { return :minus_infinity }
+  if text.bytes.any(byte => byte.is_letter()) {
+    fail Refusal { message: "{name} has to be a rational number, inf or -inf" }
+  }
+
+  value = read_formula(name, text).fraction
+  :finite(Ratio(value.top.coefficient(0), value.bottom.coefficient(0)))
+}
+
 fn solve(options: Options) -> Text {
   formula = read_formula("the fraction", options.fraction.text())
-  working.show(formula.fraction, formula.variable else "x")
+  variable = formula.variable else "x"
+  match (options.from, options.to) {
+    (none, none) => working.indefinite(formula.fraction, variable)
+    (some(from), some(to)) => {
+      limits = Limits { from: read_limit("--from", from.text()), to: read_limit("--to", to.text()) }
+      working.definite(formula.fraction, variable, limits)
+    }
+    else => fail Refusal { message: "a definite integral needs both --from and --to" }
+  }
 }
 
 fn main() -> u8 {

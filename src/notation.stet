@@ -140,6 +140,13 @@ fn amount(amount: Amount) -> Text {
   }
 }
 
+// Writes one root of a quadratic with irrational roots, as in 1/2 - √5/2.
+pub fn quadratic_root(quadratic: Poly, is_larger: Bool) -> Text {
+  (s, d) = integers.simplify_root(quadratic.discriminant())
+  offset = Ratio(if is_larger { s } else { s.neg() }, quadratic.leading().mul_int(2))
+  sum(["{quadratic.derivative().root()}", monomial(offset, root(d))])
+}
+
 // Writes √d, which is empty if d is 1.
 fn root(d: Integer) -> Text {
   if d == one { "" } else { "√{d}" }

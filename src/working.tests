@@ -1,6 +1,6 @@
 import ./samples { fraction_of }
 
-fn shown(text: Str) -> Text { show(fraction_of(text), "x") }
+fn shown(text: Str) -> Text { indefinite(fraction_of(text), "x") }
 
 test "the working divides, factors and solves for the numerators" {
   expect shown("(x^4 - 2x^2 + 4x + 1)/(x^3 - x^2 - x + 1)").starts_with("""

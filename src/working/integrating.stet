@@ -84,6 +84,6 @@ fn Working.solved_and_unsolved(self, integral: Integral) -> Text {
 
 fn Working.note_unsolved(edit self, parts: Decomposition) {
   unsolved = parts.unsolved else return
-  bases = unsolved.factors.map(factor => @notation.poly(factor.base)).join(" and ")
+  bases = listed(unsolved.factors.map(factor => @notation.poly(factor.base)))
   @line("UNSOLVED: an integral remains, because {bases} couldn't be split.")
 }

@@ -1,0 +1,104 @@
+// The steps that only a definite integral has.
+part of working
+
+const check_title = "Check whether the denominator reaches zero between the limits"
+
+fn Working.check_finds_poles(edit self, fraction: Fraction, poles: [Zero]) {
+  @step(check_title)
+  @line("It does: {@notation.poly(fraction.bottom)} is zero at {@places(poles)}.")
+  @line("The numerator isn't zero there, so the function blows up, and the area is unbounded.")
+  @line("Subtracting the values of an antiderivative at the limits would give a wrong answer.")
+}
+
+fn Working.check_passes(edit self, fraction: Fraction, check: ZeroCheck, limits: Limits) {
+  @step(check_title)
+  denominator = @notation.poly(fraction.bottom)
+  if fraction.bottom.degree() == 0 {
+    @line("The function is a polynomial, so it doesn't blow up.")
+  } else if check.poles_outside.is_empty() {
+    @line("{denominator} has no real zeros.")
+  } else {
+    @line("{denominator} is zero only at {@places(check.poles_outside)}.")
+    @line("So it's never zero from {limits.from} to {limits.to}.")
+  }
+
+  if not check.holes.is_empty() {
+    @line(
+      "The canceled factor is zero at {@places(check.holes)}, but a hole doesn't change the integral."
+    )
+  }
+}
+
+fn Working.check_infinity(edit self, fraction: Fraction, converges: Bool) {
+  if fraction.is_zero() { return }
+  @step("Check how fast the function dies away at infinity")
+  @line(
+    "The numerator has degree {fraction.top.degree()}, and the denominator has degree {fraction.bottom.degree()}."
+  )
+  @line(
+    if converges {
+      "The denominator's is higher by at least 2, so the integral converges."
+    } else {
+      "The denominator's would have to be higher by at least 2 for the integral to converge."
+    }
+  )
+}
+
+// Names the zeros from left to right, as in "x = -√2, x = 0 and x ≈ 1.2599210499".
+fn Working.places(self, points: [Zero]) -> Text {
+  var located = points.map(point => (point.bracket.narrow(point.base, tolerance), @place(point)))
+  located.sort_with((a, b) => a.0.sub(b.0).sign() < 0)
+  listed(located.map(each => each.1))
+}
+
+// This is well below the last decimal place that's shown.
+const tolerance = Ratio.of(1, 1_000_000_000_000_000)
+
+fn Working.place(self, point: Zero) -> Text {
+  Zero { base, bracket } = point
+  x = @notation.variable
+  match base.degree() {
+    1 => "{x} = {base.root()}"
+    // A base rises through its larger root, since its leading coefficient is positive.
+    2 => "{x} = {notation.quadratic_root(base, is_larger: zeros.sign_at(base, bracket.low) < 0)}"
+    else => "{x} ≈ {decimal.of_ratio(bracket.narrow(base, tolerance))}"
+  }
+}
+
+fn Working.conclude(edit self, problem: Str, found: Convergent, limits: Limits) {
+  parts = found.integral.parts
+  evaluation = found.evaluation else {
+    @answer("{problem} converges, but its solved and unsolved pieces don't converge separately.")
+    return @note_unsolved(parts)
+  }
+
+  antiderivative = @notation.antiderivative(found.integral.solved)
+  value = exact_value(evaluation.difference)
+  if antiderivative != "0" {
+    @step(
+      if parts.unsolved is none {
+        "Evaluate at the limits"
+      } else {
+        "Evaluate the solved part at the limits"
+      }
+    )
+    @line("F({@notation.variable}) = {antiderivative}")
+    @line(@value_at(limits.to, evaluation.at_to))
+    @line(@value_at(limits.from, evaluation.at_from))
+    @line("F({limits.to}) - F({limits.from}) = {value}")
+  }
+
+  if parts.unsolved is some(unsolved) {
+    @answer("{problem} = {sum([value, @integral(@notation.piece(unsolved), limits)])}")
+    @note_unsolved(parts)
+  } else if evaluation.difference.is_whole() {
+    @answer("{problem} = {value}")
+  } else {
+    @answer("{problem} = {value} ≈ {decimal.of_exact(evaluation.difference)}")
+  }
+}
+
+fn Working.value_at(self, limit: Limit, value: Exact) -> Text {
+  note = if limit.is_finite() { "" } else { ", taking the limit as {@notation.variable} → {limit}" }
+  "F({limit}) = {exact_value(value)}{note}"
+}
