@@ -1,0 +1,145 @@
+#!/usr/bin/env python3
+"""Reads the built program's working as a person would, and checks its equations numerically.
+
+This shares no code with the program, so it also catches a right answer that's written out wrongly.
+"""
+import os
+import random
+import re
+import subprocess
+from collections import Counter
+from decimal import Decimal, getcontext
+
+getcontext().prec = 80  # The printed terms can cancel in more digits than a float has.
+
+# Each base, with its real roots.
+BASES = {
+    "x": [0], "x-1": [1], "3x+2": [-2 / 3], "x^2+1": [], "2x^2-2x+5": [], "x^2+x+1": [], "9x^2+8": [],
+    "x^2-2": [-(2**0.5), 2**0.5], "4x^2-2x-1": [(1 - 5**0.5) / 4, (1 + 5**0.5) / 4],
+    "x^3-2": [2 ** (1 / 3)], "x^4+1": [],
+}
+POINTS = [Decimal("-1.9"), Decimal("0.3"), Decimal("2.7")]
+checked = Counter()
+
+
+def arctan(y):
+    for _ in range(8):
+        y /= 1 + (1 + y * y).sqrt()
+    return 256 * sum(y * (-y * y) ** n / (2 * n + 1) for n in range(1, 20)) + 256 * y
+
+
+FUNCTIONS = dict(ln=Decimal.ln, sqrt=Decimal.sqrt, abs=abs, arctan=arctan)
+NAMES = dict(FUNCTIONS, Decimal=Decimal, pi=4 * arctan(Decimal(1)))
+
+
+def number(text):
+    return function(text)(0)
+
+
+def function(text, unknowns={}):
+    """Turns the printed notation into a function of x, by the usual rules of precedence."""
+    text = re.sub(r"ln\|([^|]*)\|", r"ln(abs(\1))", text)
+    text = re.sub(r"√(\d+)", r"sqrt(\1)", text)
+    code, after_value = "", False
+    for token in re.findall(r"\d+|arctan|sqrt|abs|ln|A_\d+|\S", text):
+        if after_value and token not in "+-/^)":
+            code += "*"
+        code += f"Decimal({token})" if token.isdigit() else {"^": "**", "π": "pi"}.get(token, token)
+        after_value = token not in FUNCTIONS and token not in "+-/^("
+    return eval("lambda x: " + code, dict(NAMES, **unknowns))
+
+
+def derivative(text):
+    """Differentiates a printed sum numerically, where an integral sign just comes off."""
+    parts = re.findall(r"(\([\d/]+\) |\d+ )?∫ (.*?) dx", text)
+    signs = re.findall(r"(- ?)?(?:\([\d/]+\) |\d+ )?∫", text)
+    rest = function(re.sub(r"∫ .*? dx", "(0)", text))
+    inner = [function(f"{sign}{times}({body})") for sign, (times, body) in zip(signs, parts)]
+    h = Decimal("1e-25")
+    return lambda x: sum(f(x) for f in inner) + (rest(x + h) - rest(x - h)) / (2 * h)
+
+
+def area(f, a, b, steps=1000):
+    """Integrates by Simpson's rule."""
+    h = (b - a) / steps
+    return h / 3 * sum(f(a + i * h) * (1 if i in (0, steps) else 4 if i % 2 else 2) for i in range(steps + 1))
+
+
+def expect_close(kind, a, b, tolerance=1e-30):
+    assert abs(a - b) / max(1, abs(a)) <= tolerance, f"{kind}: {a} isn't {b}"
+    checked[kind] += 1
+
+
+def check_equations(output):
+    unknowns = {name: number(value) for name, value in re.findall(
+        r"(?:so|give|,) ([A-Z](?:_\d+)?) = (-?[\d/]+)(?=[,.])", output)}
+    for line in output.replace("\n   = ", " = ").splitlines():
+        line = line.strip()
+        if match := re.fullmatch(r"Put x = (\S+): (.*) = (.*), so .*", line):
+            expect_close("substitution", number(match[2]), function(match[3], unknowns)(0))
+        elif match := re.fullmatch(r"(?:So |By [^,]*, )?∫ (?!from)(.*?) dx = (.*?)(?: \+ [CK])?", line):
+            for x in POINTS:
+                expect_close("integral", function(match[1])(x), derivative(match[2])(x))
+        elif " = " in line and not re.search(r"∫|F\(|zero|These give", line):
+            left, right = (function(side, unknowns) for side in line.split(": ")[-1].split(" = "))
+            for x in POINTS:
+                expect_close("identity", left(x), right(x))
+
+
+def check_definite(output, given, roots, start, end):
+    answer = output.split("\nAnswer\n")[1].splitlines()[0]
+    has_pole = any(min(start, end) <= root <= max(start, end) for root in roots)
+    assert ("DIVERGES" in answer) == has_pole
+    if has_pole:
+        checked["divergent"] += 1
+        return
+    exact, _, approximate = answer.split(" dx = ", 1)[1].partition(" ≈ ")
+    value = number(re.sub(r"∫ from .* dx", "0", exact))
+    if unsolved := re.search(r"∫ from .* of (.*) dx", exact):
+        value += area(function(unsolved[1]), start, end)
+    expect_close("value", value, area(given, start, end), 1e-6)
+    if approximate:
+        assert Decimal(approximate) == round(value, 10)
+        checked["decimal"] += 1
+    if printed := re.search(r"F\(x\) = (.*)", output):
+        for at, value in re.findall(r"^ *F\(([-\d/]+)\) = (.*)", output, re.M):
+            expect_close("limit", function(printed[1])(number(at)), number(value))
+
+
+def check_infinite(output, given, has_pole):
+    far = Decimal(10) ** 40
+    dies_away = abs(given(far) * far) < 1e-20
+    assert ("DIVERGES" in output) == (has_pole or not dies_away)
+    for sign, value in re.findall(r"F\((-?)∞\) = (.*), taking", output):
+        antiderivative = function(re.search(r"F\(x\) = (.*)", output)[1])
+        expect_close("infinity", antiderivative(-far if sign else far), number(value))
+
+
+def run(*arguments):
+    return subprocess.run([os.environ["PROGRAM"], *arguments], check=True, capture_output=True, encoding="utf-8").stdout
+
+
+rng = random.Random(1)
+for _ in range(300):
+    bases = rng.sample(list(BASES), rng.randint(1, 3))
+    below = "".join(f"({base})^{rng.choice([1, 1, 2, 3])}" for base in bases)
+    # By Eisenstein's criterion this has no factor of lower degree, so it cancels none of the bases.
+    above = rng.choice(["1", "-5", "x+7", "2x^2-7x+14", "3x^4+7x^2-21", "x^7-7x+7"])
+    text = f"({above})/({rng.choice([1, 1, -2, 3])}{below})"
+    start, end = (Decimal(n) / 2 for n in rng.sample(range(-6, 7), 2))
+    output = run(text)
+    try:
+        assert ("UNSOLVED" in output) == ("x^3-2" in bases or "x^4+1" in bases)
+        for x in POINTS:
+            expect_close("reading", function(text)(x), function(output.splitlines()[0][2:-3])(x))
+        check_equations(output)
+        roots = [root for base in bases for root in BASES[base]]
+        output = run(text, "--from", str(start), "--to", str(end))
+        check_definite(output, function(text), roots, start, end)
+        output = run(text, "--from", str(start), "--to", "inf" if start > 0 else "-inf")
+        check_infinite(output, function(text), any(root >= start if start > 0 else root <= start for root in roots))
+    except Exception:
+        print(text, start, end, output, sep="\n")
+        raise
+
+assert len(checked) == 9 and min(checked.values()) >= 50, checked
