@@ -18,3 +18,24 @@
 5. A denominator that can't be split stays visibly unsolved in the answer, and one that has a linear
    or quadratic factor with rational coefficients always has it split off.
 6. What I type is never silently read as some other fraction.
+
+## Other rules
+- A quadratic with irrational real roots, such as `x^2 - 2`, stays one piece, and integrates to the
+  logarithm of a ratio.
+- All the factors that can't be split share one unsolved piece. An answer that has one gets no
+  decimal value, but it's still checked for poles.
+- If the solved and unsolved pieces only converge at infinity when taken together, the answer says
+  that the integral converges, and leaves all of it unsolved.
+- A divergent integral stops after the check, with no pieces and no principal value.
+- Limits may be in either order. Reversing them changes the sign of the value.
+- The first line shows the fraction as it was read, multiplied out. A hole that vanishes in
+  rearranging it, as in `1/(1/x)`, isn't mentioned.
+- Factors have integer coefficients, as in `2x - 1`, with a positive leading one.
+- The constant of integration is C, or K if C was one of the unknowns. With more than 20 unknowns,
+  they're named A_1, A_2 and so on.
+- A square root is simplified by taking out the squares of primes below 10,000, and what's left if
+  that's a square. It's exact either way.
+- Inverse tangents of the standard angles become multiples of π. Others aren't combined.
+- A value that isn't an integer is also given to ten decimal places, so a tiny one shows as zero
+  there. A pole of an unsplit factor is given only as a decimal.
+- Parentheses nested about 1,000 deep are refused, so that the stack can't overflow.
