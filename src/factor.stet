@@ -26,11 +26,7 @@ pub fn product(factors: [Factor]) -> Poly {
   claim every x: Int { result.at(x) == product_at(factors, x) }
 
   var total = Poly.constant(one)
-  for done, factor in factors {
-    invariant every x: Int { total.at(x) == product_at(factors[..done], x) }
-
-    total = total.mul(factor.expanded())
-  }
+  for factor in factors { total = total.mul(factor.expanded()) }
 
   total
 }

@@ -57,8 +57,6 @@ pub fn adds_up(pieces: [Piece], fraction: Fraction) -> Bool {
       if common.at(x) != 0 {
         sum_at(pieces[..done + 1], x).equals(total.at(x) + top.at(x), common.at(x))
       }
-    } by {
-      tops_add(sum_at(pieces[..done], x), piece.at(x), total.at(x), top.at(x), common.at(x))
     }
 
     total = total.add(top)
@@ -88,9 +86,4 @@ fn Piece.top_over(self, common: Poly) -> Poly? {
   cofactor = try common.divide_evenly(bottom)
   if bottom.mul(cofactor) != common { return none }
   @top.top.mul(cofactor)
-}
-
-proof fn tops_add(a: Value, b: Value, a_top: Int, b_top: Int, common: Int) {
-  require a.equals(a_top, common), b.equals(b_top, common)
-  claim (a.top * b.bottom + b.top * a.bottom) * common == (a_top + b_top) * (a.bottom * b.bottom)
 }

@@ -18,11 +18,7 @@ pub spec fn Poly.at(self, x: Int) -> Int { evaluate(@coefficients, x) }
 pub fn Poly.new(take coefficients: List<Integer>) -> Poly {
   claim every x: Int { result.at(x) == evaluate(old coefficients, x) }
 
-  while coefficients.last() is some(last) and last.is_zero() {
-    invariant every x: Int { evaluate(coefficients, x) == evaluate(old coefficients, x) }
-
-    _ = coefficients.pop()
-  }
+  while coefficients.last() is some(last) and last.is_zero() { _ = coefficients.pop() }
 
   Poly { coefficients }
 }
@@ -58,14 +54,9 @@ fn add_multiple(edit total: List<Integer>, terms: [Integer], factor: Integer, sh
 
   if factor.is_zero() { return }
 
-  while total.size < shift + terms.size {
-    invariant every x: Int { evaluate(total, x) == evaluate(old total, x) }
-
-    total.push(zero)
-  }
+  while total.size < shift + terms.size { total.push(zero) }
 
   for power, term in terms {
-    invariant total.size >= shift + terms.size
     invariant every x: Int {
       evaluate(total, x)
         == evaluate(old total, x) + factor.value() * x.power(shift) * evaluate(terms[..power], x)
@@ -106,13 +97,7 @@ pub fn Poly.mul(self, other: Poly) -> Poly {
   claim every x: Int { result.at(x) == @at(x) * other.at(x) }
 
   var total = List<Integer>()
-  for power, factor in @coefficients {
-    invariant every x: Int {
-      evaluate(total, x) == evaluate(@coefficients[..power], x) * other.at(x)
-    }
-
-    add_multiple(edit total, other.coefficients, factor, power)
-  }
+  for power, factor in @coefficients { add_multiple(edit total, other.coefficients, factor, power) }
 
   Poly(total)
 }
@@ -233,9 +218,5 @@ proof fn one_term_changes(before: [Integer], after: [Integer], at: Int, x: Int) 
     == evaluate(before, x) + (after[at].value() - before[at].value()) * x.power(at)
 
   last = before.size - 1
-  if at < last {
-    one_term_changes(before[..last], after[..last], at, x)
-  } else {
-    prove after[..last] == before[..last]
-  }
+  if at < last { one_term_changes(before[..last], after[..last], at, x) }
 }

@@ -97,7 +97,6 @@ proof fn form_has_sign(f: [Integer], size: Int, sign: Int, a: Int, b: Int) {
   require every i in 0..size { sign * item(f, i) > 0 }
   claim sign * form(f, size, a, b) > 0
 
-  power_grows_with_base(0, a, size - 1)
   if size > 1 { form_has_sign(f, size - 1, sign, a, b) }
 }
 
@@ -125,8 +124,4 @@ proof fn one_sign_is_enough(poly: Poly, new: [Integer], sign: Int, low: Limit, h
 proof fn intervals_join(poly: Poly, sign: Int, low: Limit, middle: Limit, high: Limit) {
   require has_sign(poly, sign, low, middle), has_sign(poly, sign, middle, high)
   claim has_sign(poly, sign, low, high)
-
-  prove every x: Ratio {
-    if is_between(low, x, high) { is_between(low, x, middle) or is_between(middle, x, high) }
-  }
 }
