@@ -3,7 +3,7 @@ import ./exact { Exact, value_at }
 import ./factor { Factor, factorize }
 import ./fraction { Fraction }
 import ./integrate { Integral, integrate }
-import ./limit { Limit }
+import ./limit { Limit, nothing_is_between_reversed }
 import ./piece { Piece, is_sum_of }
 import ./poly { Poly }
 import ./zeros { Bracket, keeps_sign }
@@ -47,8 +47,12 @@ pub data Convergent {
 // These are values of the solved part of the integral.
 pub data Evaluation { at_from: Exact, at_to: Exact, difference: Exact }
 
+// This names both orders, so that it doesn't depend on the code that puts the limits in order.
 pub spec fn have_no_zero(factors: [Factor], limits: Limits) -> Bool {
-  every factor in factors { keeps_sign(factor.base, limits.low(), limits.high()) }
+  every factor in factors {
+    keeps_sign(factor.base, limits.from, limits.to)
+      and keeps_sign(factor.base, limits.to, limits.from)
+  }
 }
 
 pub fn examine(given: Fraction, limits: Limits) -> Outcome {
@@ -94,6 +98,10 @@ fn dies_away(piece: Piece) -> Bool {
 
 fn zeros_of(factors: [Factor], limits: Limits) -> List<Zero> {
   claim if result.is_empty() { have_no_zero(factors, limits) }
+
+  proof if limits.low().is_before(limits.high()) {
+    nothing_is_between_reversed(limits.low(), limits.high())
+  }
 
   factors.flat_map(factor => {
     zeros.find(factor.base, limits.low(), limits.high())

@@ -48,6 +48,11 @@ pub fn Limit.is_before(self, other: Limit) -> Bool {
   }
 }
 
+pub proof fn nothing_is_between_reversed(low: Limit, high: Limit) {
+  require low.is_before(high)
+  claim every x: Ratio { not is_between(high, x, low) }
+}
+
 // Returns a number strictly between the two. Towards an infinite limit, each is over twice the
 // last.
 pub fn split_point(low: Limit, high: Limit) -> Ratio {
