@@ -81,7 +81,7 @@ pub fn Notation.ratio_poly(self, poly: RatioPoly) -> Text {
 
 pub fn Notation.fraction(self, fraction: Fraction) -> Text {
   Fraction { top, bottom } = fraction
-  if top.is_zero() or bottom.degree() == 0 { return @ratio_poly(RatioPoly(top, bottom.leading())) }
+  if bottom.degree() == 0 { return @ratio_poly(RatioPoly(top, bottom.leading())) }
   is_bare_power = bottom.leading() == one and bottom.coefficients.count(n => not n.is_zero()) == 1
   "{@numerator(top)}/{if is_bare_power { @poly(bottom) } else { "({@poly(bottom)})" }}"
 }
