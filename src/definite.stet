@@ -6,7 +6,7 @@ import ./integrate { Integral, integrate }
 import ./limit { Limit, nothing_is_between_reversed }
 import ./piece { Piece, is_sum_of }
 import ./poly { Poly }
-import ./zeros { Bracket, keeps_sign }
+import ./zeros { Bracket, avoids_zero }
 
 // The limits may be in either order.
 pub data Limits { from: Limit, to: Limit }
@@ -50,14 +50,14 @@ pub data Evaluation { at_from: Exact, at_to: Exact, difference: Exact }
 // This names both orders, so that it doesn't depend on the code that puts the limits in order.
 pub spec fn have_no_zero(factors: [Factor], limits: Limits) -> Bool {
   every factor in factors {
-    keeps_sign(factor.base, limits.from, limits.to)
-      and keeps_sign(factor.base, limits.to, limits.from)
+    avoids_zero(factor.base, limits.from, limits.to)
+      and avoids_zero(factor.base, limits.to, limits.from)
   }
 }
 
 pub fn examine(given: Fraction, limits: Limits) -> Outcome {
   // An integral only gets a value if the function is a polynomial plus a fraction whose denominator
-  // is never zero between the limits.
+  // is never zero between the limits, even at an irrational number.
   claim if result is :converges(found) {
     is_sum_of(given, found.integral.parts.whole_and_proper())
       and have_no_zero(found.integral.parts.proper.factors, limits)

@@ -4,6 +4,9 @@ import big { Integer }
 pub const zero = Integer.from_int(0)
 pub const one = Integer.from_int(1)
 
+// A whole number for claims to range over. Unlike an Int or an Integer, it has no largest value.
+pub spec data Whole { value: Int }
+
 // Returns the greatest common divisor, which is never negative.
 pub fn gcd(a: Integer, b: Integer) -> Integer { a.magnitude.gcd(b.magnitude).to_integer() }
 

@@ -1,29 +1,27 @@
 // The ends of an interval.
 import big { Integer }
 import ./integers { one, zero }
-import ./ratio { Ratio }
+import ./ratio { Ratio, Value }
 
 pub type Limit = minus_infinity | finite(Ratio) | infinity
 
-pub spec fn is_between(low: Limit, x: Ratio, high: Limit) -> Bool {
+pub spec fn is_between(low: Limit, x: Value, high: Limit) -> Bool {
   is_above = match low {
     :minus_infinity => true
-    :finite(a) => is_at_most(a, x)
+    :finite(a) => is_at_most(a.value(), x)
     :infinity => false
   }
 
   is_below = match high {
     :minus_infinity => false
-    :finite(b) => is_at_most(x, b)
+    :finite(b) => is_at_most(x, b.value())
     :infinity => true
   }
 
-  is_above and is_below
+  x.bottom > 0 and is_above and is_below
 }
 
-pub spec fn is_at_most(a: Ratio, b: Ratio) -> Bool {
-  a.top.value() * b.bottom.value() <= b.top.value() * a.bottom.value()
-}
+pub spec fn is_at_most(a: Value, b: Value) -> Bool { a.top * b.bottom <= b.top * a.bottom }
 
 // As fractions, the infinite limits are -1/0 and 1/0.
 pub fn Limit.top(self) -> Integer {
@@ -50,7 +48,7 @@ pub fn Limit.is_before(self, other: Limit) -> Bool {
 
 pub proof fn nothing_is_between_reversed(low: Limit, high: Limit) {
   require low.is_before(high)
-  claim every x: Ratio { not is_between(high, x, low) }
+  claim every x: Value { not is_between(high, x, low) }
 }
 
 // Returns a number strictly between the two. Towards an infinite limit, each is over twice the

@@ -4,13 +4,11 @@ import ./factor { Factor, product, product_at }
 import ./fraction { Fraction }
 import ./integers { one, zero }
 import ./poly { Poly }
+import ./ratio { Value }
 import ./ratio_poly { RatioPoly }
 
 // A polynomial divided by the product of some factors. With none, it's just the polynomial.
 pub data Piece { top: RatioPoly, factors: List<Factor> = [] }
-
-// A rational number, which needn't be in lowest terms.
-pub spec data Value { top: Int, bottom: Int }
 
 pub spec fn Piece.at(self, x: Int) -> Value {
   Value { top: @top.top.at(x), bottom: @top.bottom.value() * product_at(@factors, x) }
@@ -21,11 +19,6 @@ pub spec fn sum_at(pieces: [Piece], x: Int) -> Value {
   a = sum_at(pieces[..pieces.size - 1], x)
   b = last.at(x)
   Value { top: a.top * b.bottom + b.top * a.bottom, bottom: a.bottom * b.bottom }
-}
-
-// Is the value defined, and equal to top/bottom?
-pub spec fn Value.equals(self, top: Int, bottom: Int) -> Bool {
-  @bottom != 0 and @top * bottom == top * @bottom
 }
 
 // Wherever the fraction is defined, so is every piece, and their sum equals it. An Int has more

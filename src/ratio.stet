@@ -5,6 +5,16 @@ import ./integers { exact_quotient, gcd, one }
 // It's kept in lowest terms, so `==` compares values.
 pub type Ratio { pub readonly top: Integer, pub readonly bottom: Integer } where bottom.sign() > 0
 
+// A rational number for claims. It has no limit on its size, and needn't be in lowest terms.
+pub spec data Value { top: Int, bottom: Int }
+
+// Is the value defined, and equal to top/bottom?
+pub spec fn Value.equals(self, top: Int, bottom: Int) -> Bool {
+  @bottom != 0 and @top * bottom == top * @bottom
+}
+
+pub spec fn Ratio.value(self) -> Value { Value { top: @top.value(), bottom: @bottom.value() } }
+
 pub fn Ratio.new(top: Integer, bottom: Integer) -> Ratio {
   require not bottom.is_zero()
 

@@ -7,10 +7,10 @@
 part proofs/zeros
 
 import big { Integer }
-import ./integers { one, zero }
+import ./integers { Whole, one, zero }
 import ./limit { Limit, is_between, split_point }
 import ./poly { Poly }
-import ./ratio { Ratio }
+import ./ratio { Ratio, Value }
 
 pub spec fn item(coefficients: [Integer], at: Int) -> Int {
   if 0 <= at < coefficients.size { coefficients[at].value() } else { 0 }
@@ -23,18 +23,22 @@ pub spec fn form(coefficients: [Integer], size: Int, top: Int, bottom: Int) -> I
     + item(coefficients, size - 1) * top.power(size - 1)
 }
 
-pub spec fn has_sign(poly: Poly, sign: Int, low: Limit, high: Limit) -> Bool {
-  every x: Ratio {
+// At every rational number from `low` to `high`, `sign` times the polynomial is at least 1/n.
+pub spec fn clears(poly: Poly, sign: Int, n: Int, low: Limit, high: Limit) -> Bool {
+  size = poly.coefficients.size
+  n > 0 and every x: Value {
     if is_between(low, x, high) {
-      sign * form(poly.coefficients, poly.coefficients.size, x.top.value(), x.bottom.value()) > 0
+      n * (sign * form(poly.coefficients, size, x.top, x.bottom)) >= x.bottom.power(size - 1)
     }
   }
 }
 
-// It's positive at every rational number from `low` to `high`, or negative at them all. Without a
-// repeated factor, a polynomial changes sign at each zero, so then it has no irrational one either.
-pub spec fn keeps_sign(poly: Poly, low: Limit, high: Limit) -> Bool {
-  has_sign(poly, 1, low, high) or has_sign(poly, -1, low, high)
+// It stays some fixed distance above 0, or below it. That rules out an irrational zero too, even a
+// repeated one where the sign doesn't change, since the rational numbers come as close as you like.
+pub spec fn avoids_zero(poly: Poly, low: Limit, high: Limit) -> Bool {
+  any n: Whole {
+    clears(poly, 1, n.value, low, high) or clears(poly, -1, n.value, low, high)
+  }
 }
 
 // There's one zero between these, or at one of them.
@@ -44,22 +48,28 @@ pub data Bracket { low: Limit, high: Limit }
 // rational root unless it's linear.
 pub fn find(poly: Poly, low: Limit, high: Limit) -> List<Bracket> {
   require poly.degree() >= 1, low.is_before(high)
-  claim if result.is_empty() { keeps_sign(poly, low, high) }
+  claim if result.is_empty() { avoids_zero(poly, low, high) }
 
   var found = List<Bracket>(), left = copy low, rights: List<Limit> = [high]
   var sign = sign_at(poly, low)
+  spec var n = 1
   while rights.last() is some(last) {
     invariant if rights.is_empty() { left == high } else { rights[0] == high }
     invariant -1 <= sign <= 1
     invariant if found.is_empty() {
-      left == low or (sign != 0 and has_sign(poly, sign, low, left))
+      left == low or (sign != 0 and clears(poly, sign, n, low, left))
     }
 
     right = copy last
     signs = signs_between(poly, left, right)
     right_sign = signs[signs.size - 1]
     if sign != 0 and is_proper(left, right) and signs.all(each => each == sign) {
-      proof if left != low and found.is_empty() { intervals_join(poly, sign, low, left, right) }
+      spec next = clearance(poly, left, right)
+      proof if left != low and found.is_empty() {
+        intervals_join(poly, sign, n, next, low, left, right)
+      }
+
+      spec n = if left == low { next } else { max(n, next) }
     } else if sign * right_sign <= 0 and sign_changes(signs) <= 1 {
       found.push(Bracket { low: left, high: right })
       sign = right_sign
@@ -70,6 +80,10 @@ pub fn find(poly: Poly, low: Limit, high: Limit) -> List<Bracket> {
 
     left = right
     _ = rights.pop()
+  }
+
+  proof if found.is_empty() {
+    clearing_avoids_zero(poly, sign, Whole { value: n }, low, high)
   }
 
   found
@@ -122,7 +136,7 @@ fn signs_between(poly: Poly, low: Limit, high: Limit) -> List<Int> {
   claim result.size == poly.coefficients.size and every sign in result { -1 <= sign <= 1 }
   claim every sign in -1..=1 {
     if sign != 0 and gap(low, high) > 0 and result.all(each => each == sign) {
-      has_sign(poly, sign, low, high)
+      clears(poly, sign, clearance(poly, low, high), low, high)
     }
   }
 
@@ -130,7 +144,7 @@ fn signs_between(poly: Poly, low: Limit, high: Limit) -> List<Int> {
   signs = substituted.map(coefficient => coefficient.sign())
   prove every sign in -1..=1 {
     if sign != 0 and gap(low, high) > 0 and signs.all(each => each == sign) {
-      has_sign(poly, sign, low, high)
+      clears(poly, sign, clearance(poly, low, high), low, high)
     }
   } by {
     prove every i in 0..substituted.size { signs[i] == sign and sign * item(substituted, i) > 0 }
@@ -143,20 +157,20 @@ fn signs_between(poly: Poly, low: Limit, high: Limit) -> List<Int> {
 // Works out the polynomial in u and v, by Horner's rule from the constant term up.
 fn substitute(coefficients: [Integer], low: Limit, high: Limit) -> List<Integer> {
   claim result.size == coefficients.size
-  claim every x: Ratio { is_substituted(result, coefficients, low, high, x) }
+  claim every x: Value { is_substituted(result, coefficients, low, high, x) }
 
   var total = List<Integer>(), top_power: List<Integer> = [one]
   for done, coefficient in coefficients {
     invariant total.size == done and top_power.size == done + 1
-    invariant every x: Ratio { is_substituted(total, coefficients, low, high, x) }
-    invariant every x: Ratio {
+    invariant every x: Value { is_substituted(total, coefficients, low, high, x) }
+    invariant every x: Value {
       in_u_and_v(top_power, low, high, x) == mixed_top(low, high, x).power(done)
     }
 
     widened = times_linear(total, high.bottom(), low.bottom())
     next_total = List.filled_by(done + 1, at => widened[at].add(coefficient.mul(top_power[at])))
     next_power = times_linear(top_power, high.top(), low.top())
-    prove every x: Ratio { is_substituted(next_total, coefficients, low, high, x) } by {
+    prove every x: Value { is_substituted(next_total, coefficients, low, high, x) } by {
       linear_multiplies(
         total,
         widened,
@@ -176,7 +190,7 @@ fn substitute(coefficients: [Integer], low: Limit, high: Limit) -> List<Integer>
       )
     }
 
-    prove every x: Ratio {
+    prove every x: Value {
       in_u_and_v(next_power, low, high, x) == mixed_top(low, high, x).power(done + 1)
     } by {
       linear_multiplies(

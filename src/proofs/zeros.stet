@@ -1,4 +1,4 @@
-// Why coefficients of one sign show that a polynomial has that sign across an interval.
+// Why coefficients of one sign show that a polynomial stays clear of zero across an interval.
 part of zeros
 
 // These are the numerators of high - low, x - low and high - x.
@@ -6,24 +6,24 @@ spec fn gap(low: Limit, high: Limit) -> Int {
   high.top().value() * low.bottom().value() - low.top().value() * high.bottom().value()
 }
 
-spec fn u(low: Limit, x: Ratio) -> Int {
-  x.top.value() * low.bottom().value() - low.top().value() * x.bottom.value()
+spec fn u(low: Limit, x: Value) -> Int {
+  x.top * low.bottom().value() - low.top().value() * x.bottom
 }
 
-spec fn v(high: Limit, x: Ratio) -> Int {
-  high.top().value() * x.bottom.value() - x.top.value() * high.bottom().value()
+spec fn v(high: Limit, x: Value) -> Int {
+  high.top().value() * x.bottom - x.top * high.bottom().value()
 }
 
 // Mixing the limits in the proportion u to v gives x, with both its parts multiplied by the gap.
-spec fn mixed_top(low: Limit, high: Limit, x: Ratio) -> Int {
+spec fn mixed_top(low: Limit, high: Limit, x: Value) -> Int {
   high.top().value() * u(low, x) + low.top().value() * v(high, x)
 }
 
-spec fn mixed_bottom(low: Limit, high: Limit, x: Ratio) -> Int {
+spec fn mixed_bottom(low: Limit, high: Limit, x: Value) -> Int {
   high.bottom().value() * u(low, x) + low.bottom().value() * v(high, x)
 }
 
-spec fn in_u_and_v(coefficients: [Integer], low: Limit, high: Limit, x: Ratio) -> Int {
+spec fn in_u_and_v(coefficients: [Integer], low: Limit, high: Limit, x: Value) -> Int {
   form(coefficients, coefficients.size, u(low, x), v(high, x))
 }
 
@@ -32,7 +32,7 @@ spec fn is_substituted(
   original: [Integer],
   low: Limit,
   high: Limit,
-  x: Ratio,
+  x: Value,
 ) -> Bool {
   in_u_and_v(new, low, high, x)
     == form(original, new.size, mixed_top(low, high, x), mixed_bottom(low, high, x))
@@ -92,36 +92,107 @@ proof fn form_scales(f: [Integer], size: Int, scale: Int, a: Int, b: Int) {
   if size > 1 { form_scales(f, size - 1, scale, a, b) }
 }
 
-proof fn form_has_sign(f: [Integer], size: Int, sign: Int, a: Int, b: Int) {
-  require size >= 1, a >= 0, b >= 0, a + b > 0
+// No term is negative, and the two at the ends are at least a^degree and b^degree.
+proof fn form_is_large(f: [Integer], size: Int, sign: Int, a: Int, b: Int) {
+  require size >= 1, a >= 0, b >= 0
   require every i in 0..size { sign * item(f, i) > 0 }
-  claim sign * form(f, size, a, b) > 0
+  claim sign * form(f, size, a, b) >= a.power(size - 1)
+  claim sign * form(f, size, a, b) >= b.power(size - 1)
 
-  if size > 1 { form_has_sign(f, size - 1, sign, a, b) }
+  power_grows_with_base(0, a, size - 1)
+  if size > 1 {
+    power_grows_with_base(0, b, size - 2)
+    form_is_large(f, size - 1, sign, a, b)
+    prove sign * form(f, size - 1, a, b) * b >= b.power(size - 1) >= 0
+    prove sign * item(f, size - 1) * a.power(size - 1) >= a.power(size - 1)
+  }
+}
+
+// With coefficients of one sign, the polynomial is never nearer to 0 than 1 over this.
+spec fn clearance(poly: Poly, low: Limit, high: Limit) -> Int {
+  (low.bottom().value() + high.bottom().value()).power(poly.coefficients.size - 1)
 }
 
 proof fn one_sign_is_enough(poly: Poly, new: [Integer], sign: Int, low: Limit, high: Limit) {
   require new.size == poly.coefficients.size >= 1, gap(low, high) > 0
-  require every x: Ratio { is_substituted(new, poly.coefficients, low, high, x) }
+  require every x: Value { is_substituted(new, poly.coefficients, low, high, x) }
   require every i in 0..new.size { sign * item(new, i) > 0 }
-  claim has_sign(poly, sign, low, high)
+  claim clears(poly, sign, clearance(poly, low, high), low, high)
 
-  prove every x: Ratio {
+  spec bottoms = low.bottom().value() + high.bottom().value()
+  prove low.bottom().value() >= 0 and high.bottom().value() >= 0 and bottoms > 0
+  prove clearance(poly, low, high) > 0
+  prove every x: Value {
     if is_between(low, x, high) {
-      sign * form(poly.coefficients, new.size, x.top.value(), x.bottom.value()) > 0
+      clearance(poly, low, high) * (sign * form(poly.coefficients, new.size, x.top, x.bottom))
+        >= x.bottom.power(new.size - 1)
     }
   } by {
     prove is_substituted(new, poly.coefficients, low, high, x)
-    prove mixed_top(low, high, x) == gap(low, high) * x.top.value()
-    prove mixed_bottom(low, high, x) == gap(low, high) * x.bottom.value()
+    prove mixed_top(low, high, x) == gap(low, high) * x.top
+    prove mixed_bottom(low, high, x) == gap(low, high) * x.bottom
     prove u(low, x) >= 0 and v(high, x) >= 0
-    prove u(low, x) + v(high, x) > 0
-    form_has_sign(new, new.size, sign, u(low, x), v(high, x))
-    form_scales(poly.coefficients, new.size, gap(low, high), x.top.value(), x.bottom.value())
+    prove gap(low, high) * x.bottom <= bottoms * max(u(low, x), v(high, x))
+    form_is_large(new, new.size, sign, u(low, x), v(high, x))
+    form_scales(poly.coefficients, new.size, gap(low, high), x.top, x.bottom)
+    gap_cancels(
+      gap(low, high),
+      x.bottom,
+      bottoms,
+      max(u(low, x), v(high, x)),
+      sign * form(poly.coefficients, new.size, x.top, x.bottom),
+      new.size - 1,
+    )
   }
 }
 
-proof fn intervals_join(poly: Poly, sign: Int, low: Limit, middle: Limit, high: Limit) {
-  require has_sign(poly, sign, low, middle), has_sign(poly, sign, middle, high)
-  claim has_sign(poly, sign, low, high)
+proof fn gap_cancels(width: Int, bottom: Int, bottoms: Int, larger: Int, value: Int, degree: Int) {
+  require width > 0, bottom > 0, bottoms > 0, degree >= 0, width * bottom <= bottoms * larger
+  require width.power(degree) * value >= larger.power(degree)
+  claim bottoms.power(degree) * value >= bottom.power(degree)
+
+  power_grows_with_base(width * bottom, bottoms * larger, degree)
+  power_of_product(width, bottom, degree)
+  power_of_product(bottoms, larger, degree)
+  prove width.power(degree) > 0 and bottoms.power(degree) > 0
+  prove bottoms.power(degree) * larger.power(degree)
+    <= bottoms.power(degree) * (width.power(degree) * value)
+  prove width.power(degree) * bottom.power(degree)
+    <= width.power(degree) * (bottoms.power(degree) * value)
+}
+
+proof fn clears_less(poly: Poly, sign: Int, n: Int, larger: Int, low: Limit, high: Limit) {
+  require clears(poly, sign, n, low, high), n <= larger
+  claim clears(poly, sign, larger, low, high)
+
+  spec size = poly.coefficients.size
+  prove every x: Value {
+    if is_between(low, x, high) {
+      larger * (sign * form(poly.coefficients, size, x.top, x.bottom)) >= x.bottom.power(size - 1)
+    }
+  } by {
+    prove x.bottom.power(size - 1) > 0
+    prove sign * form(poly.coefficients, size, x.top, x.bottom) > 0
+  }
+}
+
+proof fn intervals_join(
+  poly: Poly,
+  sign: Int,
+  m: Int,
+  n: Int,
+  low: Limit,
+  middle: Limit,
+  high: Limit,
+) {
+  require clears(poly, sign, m, low, middle), clears(poly, sign, n, middle, high)
+  claim clears(poly, sign, max(m, n), low, high)
+
+  clears_less(poly, sign, m, max(m, n), low, middle)
+  clears_less(poly, sign, n, max(m, n), middle, high)
+}
+
+proof fn clearing_avoids_zero(poly: Poly, sign: Int, n: Whole, low: Limit, high: Limit) {
+  require sign == 1 or sign == -1, clears(poly, sign, n.value, low, high)
+  claim avoids_zero(poly, low, high)
 }
