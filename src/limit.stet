@@ -1,7 +1,7 @@
 // The ends of an interval.
 import big { Integer }
 import ./integers { one, zero }
-import ./ratio { Ratio, Value }
+import ./ratio { Ratio, Value, is_at_most }
 
 pub type Limit = minus_infinity | finite(Ratio) | infinity
 
@@ -21,7 +21,13 @@ pub spec fn is_between(low: Limit, x: Value, high: Limit) -> Bool {
   x.bottom > 0 and is_above and is_below
 }
 
-pub spec fn is_at_most(a: Value, b: Value) -> Bool { a.top * b.bottom <= b.top * a.bottom }
+pub spec fn is_in_order(low: Limit, high: Limit) -> Bool {
+  match (low, high) {
+    (:minus_infinity, _) | (_, :infinity) => true
+    (:finite(a), :finite(b)) => is_at_most(a.value(), b.value())
+    else => false
+  }
+}
 
 // As fractions, the infinite limits are -1/0 and 1/0.
 pub fn Limit.top(self) -> Integer {
@@ -39,6 +45,8 @@ pub fn Limit.bottom(self) -> Integer {
 pub fn Limit.is_finite(self) -> Bool { self is :finite(_) }
 
 pub fn Limit.is_before(self, other: Limit) -> Bool {
+  claim result == not is_in_order(other, self)
+
   match (self, other) {
     (:finite(a), :finite(b)) => a.top.mul(b.bottom).compare(b.top.mul(a.bottom)) < 0
     (:infinity, _) | (_, :minus_infinity) => false
@@ -51,13 +59,21 @@ pub proof fn nothing_is_between_reversed(low: Limit, high: Limit) {
   claim every x: Value { not is_between(high, x, low) }
 }
 
+pub proof fn order_is_transitive(a: Limit, b: Limit, c: Limit) {
+  claim if is_in_order(a, b) and is_in_order(b, c) { is_in_order(a, c) }
+}
+
 // Returns a number strictly between the two. Towards an infinite limit, each is over twice the
 // last.
 pub fn split_point(low: Limit, high: Limit) -> Ratio {
+  claim if not is_in_order(high, low) {
+    not is_in_order(:finite(result), low) and not is_in_order(high, :finite(result))
+  }
+
   match (low, high) {
-    (:finite(a), :finite(b)) => a.add(b).mul(Ratio.of(1, 2))
-    (:finite(a), _) => a.add(a.abs()).add(Ratio.of(1))
-    (_, :finite(b)) => b.sub(b.abs()).sub(Ratio.of(1))
+    (:finite(a), :finite(b)) => a.midpoint(b)
+    (:finite(a), _) => a.well_above()
+    (_, :finite(b)) => b.neg().well_above().neg()
     else => Ratio.of(0)
   }
 }

@@ -4,8 +4,10 @@ import big { Integer }
 import ./integers { one, zero }
 import ./ratio { Ratio }
 
-// The constant term comes first. There are no leading zeros, so `==` compares polynomials.
+// The constant term comes first.
 pub type Poly { pub readonly coefficients: List<Integer> }
+  // There are no leading zeros, so `==` compares polynomials, and the degree is the true one.
+  claim if @coefficients.last() is some(last) { last.value() != 0 }
 
 pub spec fn evaluate(coefficients: [Integer], x: Int) -> Int {
   last = coefficients.last() else return 0

@@ -13,10 +13,14 @@ pub spec fn Value.equals(self, top: Int, bottom: Int) -> Bool {
   @bottom != 0 and @top * bottom == top * @bottom
 }
 
+// Both bottoms have to be positive.
+pub spec fn is_at_most(a: Value, b: Value) -> Bool { a.top * b.bottom <= b.top * a.bottom }
+
 pub spec fn Ratio.value(self) -> Value { Value { top: @top.value(), bottom: @bottom.value() } }
 
 pub fn Ratio.new(top: Integer, bottom: Integer) -> Ratio {
   require not bottom.is_zero()
+  claim result.value().equals(top.value(), bottom.value())
 
   common = gcd(top, bottom).mul_int(bottom.sign())
   Ratio { top: exact_quotient(top, common), bottom: exact_quotient(bottom, common) }
@@ -52,6 +56,35 @@ pub fn Ratio.div(self, other: Ratio) -> Ratio {
 
 pub fn Ratio.pow(self, exponent: Size) -> Ratio {
   Ratio { top: @top.pow(exponent), bottom: @bottom.pow(exponent) }
+}
+
+pub fn Ratio.midpoint(self, other: Ratio) -> Ratio {
+  claim if not is_at_most(other.value(), @value()) {
+    not is_at_most(result.value(), @value()) and not is_at_most(other.value(), result.value())
+  }
+
+  top = @top.mul(other.bottom).add(other.top.mul(@bottom))
+  bottom = @bottom.mul(other.bottom).mul_int(2)
+  middle = Ratio(top, bottom)
+  proof reducing_keeps_order(middle.value(), top.value(), bottom.value(), @value())
+  proof reducing_keeps_order(middle.value(), top.value(), bottom.value(), other.value())
+  middle
+}
+
+proof fn reducing_keeps_order(reduced: Value, top: Int, bottom: Int, other: Value) {
+  require reduced.equals(top, bottom), reduced.bottom > 0, bottom > 0
+  claim is_at_most(reduced, other) == is_at_most(Value { top, bottom }, other)
+  claim is_at_most(other, reduced) == is_at_most(other, Value { top, bottom })
+
+  prove bottom * (reduced.top * other.bottom - other.top * reduced.bottom)
+    == reduced.bottom * (top * other.bottom - other.top * bottom)
+}
+
+// Returns x + |x| + 1.
+pub fn Ratio.well_above(self) -> Ratio {
+  claim not is_at_most(result.value(), @value())
+
+  Ratio(@top.add(@top.abs()).add(@bottom), @bottom)
 }
 
 Ratio is Shown {

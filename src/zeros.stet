@@ -8,7 +8,7 @@ part proofs/zeros
 
 import big { Integer }
 import ./integers { Whole, one, zero }
-import ./limit { Limit, is_between, split_point }
+import ./limit { Limit, is_between, is_in_order, order_is_transitive, split_point }
 import ./poly { Poly }
 import ./ratio { Ratio, Value }
 
@@ -44,26 +44,52 @@ pub spec fn avoids_zero(poly: Poly, low: Limit, high: Limit) -> Bool {
 // There's one zero between these, or at one of them.
 pub data Bracket { low: Limit, high: Limit }
 
+// This has the polynomial's sign at a finite limit. At an infinite one, only the leading term is
+// left, so it has the sign that the polynomial ends up with.
+pub spec fn height(poly: Poly, limit: Limit) -> Int {
+  size = poly.coefficients.size
+  match limit {
+    :minus_infinity => form(poly.coefficients, size, -1, 0)
+    :finite(x) => form(poly.coefficients, size, x.top.value(), x.bottom.value())
+    :infinity => form(poly.coefficients, size, 1, 0)
+  }
+}
+
+// It's zero at an end, or has opposite signs at the two, and so is zero somewhere between.
+pub spec fn Bracket.has_zero_of(self, poly: Poly) -> Bool {
+  height(poly, @low).sign() * height(poly, @high).sign() <= 0
+}
+
+pub spec fn Bracket.is_within(self, low: Limit, high: Limit) -> Bool {
+  is_in_order(low, @low) and not is_in_order(@high, @low) and is_in_order(@high, high)
+}
+
 // Brackets each zero, from left to right. The polynomial mustn't have a repeated factor, nor a
 // rational root unless it's linear.
 pub fn find(poly: Poly, low: Limit, high: Limit) -> List<Bracket> {
   require poly.degree() >= 1, low.is_before(high)
   claim if result.is_empty() { avoids_zero(poly, low, high) }
+  claim every bracket in result { bracket.is_within(low, high) and bracket.has_zero_of(poly) }
 
   var found = List<Bracket>(), left = copy low, rights: List<Limit> = [high]
   var sign = sign_at(poly, low)
   spec var n = 1
   while rights.last() is some(last) {
     invariant if rights.is_empty() { left == high } else { rights[0] == high }
-    invariant -1 <= sign <= 1
+    invariant sign == height(poly, left).sign() and is_in_order(low, left)
+    invariant if rights.last() is some(next) { not is_in_order(next, left) }
+    invariant every i in 1..rights.size { not is_in_order(rights[i - 1], rights[i]) }
+    invariant every each in rights { is_in_order(each, high) }
+    invariant every bracket in found { bracket.is_within(low, high) and bracket.has_zero_of(poly) }
     invariant if found.is_empty() {
       left == low or (sign != 0 and clears(poly, sign, n, low, left))
     }
 
     right = copy last
+    proof order_is_transitive(low, left, right)
     signs = signs_between(poly, left, right)
-    right_sign = signs[signs.size - 1]
-    if sign != 0 and is_proper(left, right) and signs.all(each => each == sign) {
+    right_sign = sign_at(poly, right)
+    if sign * right_sign > 0 and is_proper(left, right) and signs.all(each => each == sign) {
       spec next = clearance(poly, left, right)
       proof if left != low and found.is_empty() {
         intervals_join(poly, sign, n, next, low, left, right)
@@ -74,7 +100,9 @@ pub fn find(poly: Poly, low: Limit, high: Limit) -> List<Bracket> {
       found.push(Bracket { low: left, high: right })
       sign = right_sign
     } else {
-      rights.push(:finite(split_point(left, right)))
+      middle = Limit.finite(split_point(left, right))
+      proof order_is_transitive(middle, right, high)
+      rights.push(middle)
       continue
     }
 
@@ -89,15 +117,21 @@ pub fn find(poly: Poly, low: Limit, high: Limit) -> List<Bracket> {
   found
 }
 
-// At an infinite limit, this is the sign that the polynomial ends up with.
 pub fn sign_at(poly: Poly, limit: Limit) -> Int {
-  claim -1 <= result <= 1
+  claim result == height(poly, limit).sign()
 
-  match limit {
-    :finite(x) => poly.value_at(x).sign()
-    :minus_infinity if poly.degree() % 2 == 1 => -poly.leading().sign()
-    else => poly.leading().sign()
+  top = limit.top()
+  bottom = limit.bottom()
+  var total = copy zero, top_power = copy one
+  for done, coefficient in poly.coefficients {
+    invariant total.value() == form(poly.coefficients, done, top.value(), bottom.value())
+    invariant top_power.value() == top.value().power(done)
+
+    total = total.mul(bottom).add(coefficient.mul(top_power))
+    top_power = top_power.mul(top)
   }
+
+  total.sign()
 }
 
 // Returns a number within `tolerance` of the bracket's zero.
