@@ -1,9 +1,9 @@
 // Splits a fraction into a whole part, simple fractions, and a rest that can't be split.
 import ./factor { Factor, factorize, product }
 import ./fraction { Fraction }
-import ./integers { one }
+import ./integers { is_never_square, is_square, one }
 import ./piece { Piece, adds_up, is_sum_of }
-import ./poly { Poly }
+import ./poly { Poly, discriminant_of }
 import ./ratio { Ratio }
 import ./ratio_poly { RatioPoly }
 
@@ -29,14 +29,59 @@ pub fn Decomposition.pieces(self) -> List<Piece> {
 
 pub fn Decomposition.whole_and_proper(self) -> List<Piece> { [Piece { top: @whole }, @proper] }
 
+// It's a number over a power of a linear base, or is at most linear over a power of a quadratic
+// that has no rational root.
+pub spec fn Simple.is_simple(self) -> Bool {
+  base = @factor.base.coefficients
+  @factor.power >= 1
+    and @top.top.coefficients.size < base.size
+    and (base.size == 2 or (base.size == 3 and is_never_square(discriminant_of(base))))
+}
+
+// The whole part is divided out, and the other pieces are simple, but for any unsolved one. That
+// isn't 0, and has no linear or quadratic base.
+pub spec fn Decomposition.is_fully_split(self) -> Bool {
+  is_rest_hard = if @unsolved is some(rest) {
+    rest.is_proper()
+      and not rest.top.top.coefficients.is_empty()
+      and every factor in rest.factors { factor.base.coefficients.size > 3 }
+  } else {
+    true
+  }
+
+  @proper.is_proper() and is_rest_hard and every simple in @simple { simple.is_simple() }
+}
+
 pub fn decompose(given: Fraction) -> Decomposition {
   claim is_sum_of(given, result.whole_and_proper())
   claim is_sum_of(given, result.pieces())
+  claim result.is_fully_split()
 
   found = split(given.in_lowest_terms())
   if not adds_up(found.whole_and_proper(), given) { panic("dividing and factoring keep the value") }
   if not adds_up(found.pieces(), given) { panic("the pieces add back to the fraction") }
+  if not found.has_simple_pieces() { panic("the pieces can't be split further") }
   found
+}
+
+fn Decomposition.has_simple_pieces(self) -> Bool {
+  claim if result { @is_fully_split() }
+
+  if @unsolved is some(rest) {
+    if rest.top.is_zero() or not rest.has_no_whole_part() { return false }
+    if rest.factors.any(factor => factor.base.degree() <= 2) { return false }
+  }
+
+  @proper.has_no_whole_part() and @simple.all(simple => simple.is_irreducible())
+}
+
+fn Simple.is_irreducible(self) -> Bool {
+  claim if result { @is_simple() }
+
+  Factor { base, power } = @factor
+  power >= 1
+    and @top.degree() < base.degree()
+    and (base.degree() == 1 or (base.degree() == 2 and not is_square(base.discriminant())))
 }
 
 fn split(fraction: Fraction) -> Decomposition {

@@ -35,3 +35,37 @@ test "every piece is as simple as it can be" (sample: Sample) {
     expect unsolved.factors.all(factor => factor.base.degree() >= 3)
   }
 }
+
+fn over(top: Str, base: Str, power: Size = 1) -> Simple {
+  Simple {
+    top: RatioPoly(fraction_of(top).top),
+    factor: Factor { base: fraction_of(base).top, power },
+  }
+}
+
+test "the check refuses a simple piece that could be split further" {
+  expect over("3", "2x - 1", 4).is_irreducible() and over("x + 1", "x^2 - 2").is_irreducible()
+  expect not over("x", "x - 1", 2).is_irreducible()
+  expect not over("x^2", "x^2 + 1", 2).is_irreducible()
+  expect not over("1", "4x^2 - 1").is_irreducible()
+  expect not over("1", "x^2 - 2x + 1").is_irreducible()
+  expect not over("1", "x^3 - 2").is_irreducible()
+  expect not over("1", "x", 0).is_irreducible()
+}
+
+fn may_stay_unsolved(top: Str, base: Str) -> Bool {
+  piece = over(top, base).piece()
+  Decomposition {
+    whole: RatioPoly(Poly.of([])),
+    proper: piece,
+    simple: [],
+    unsolved: piece,
+  }.has_simple_pieces()
+}
+
+test "the check refuses an unsolved piece that needn't be" {
+  expect may_stay_unsolved("x^2", "x^3 - 2")
+  expect not may_stay_unsolved("x^3", "x^3 - 2")
+  expect not may_stay_unsolved("0", "x^3 - 2")
+  expect not may_stay_unsolved("1", "x^2 + 1")
+}

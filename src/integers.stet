@@ -31,6 +31,30 @@ pub fn modulo(n: Integer, modulus: Integer) -> Integer {
   n.div_rem_floor(modulus)?.remainder else panic("the modulus is positive")
 }
 
+pub spec fn is_never_square(n: Int) -> Bool {
+  every root: Whole { root.value * root.value != n }
+}
+
+pub fn is_square(n: Integer) -> Bool {
+  claim if not result { is_never_square(n.value()) }
+
+  if n.sign() < 0 { return false }
+
+  // `sqrt` isn't proved, so n is only cleared if it's strictly between two neighboring squares.
+  below = n.magnitude.sqrt().to_integer().abs()
+  above = below.add(one)
+  if below.mul(below).compare(n) >= 0 or n.compare(above.mul(above)) >= 0 { return true }
+  prove every root: Whole { root.value * root.value != n.value() } by {
+    if root.value.abs() <= below.value() {
+      power_grows_with_base(root.value.abs(), below.value(), 2)
+    } else {
+      power_grows_with_base(above.value(), root.value.abs(), 2)
+    }
+  }
+
+  false
+}
+
 // Returns s and d such that √n = s√d, for a positive n. If n is a square, d is 1. Finding every
 // square factor is as hard as factoring, so the square of a large prime may be left in d.
 pub fn simplify_root(n: Integer) -> (Integer, Integer) {
@@ -57,6 +81,9 @@ expect gcd(Integer.from_int(-12), Integer.from_int(18)) == Integer.from_int(6)
 expect lcm(Integer.from_int(4), Integer.from_int(6)) == Integer.from_int(12)
 expect divide(Integer.from_int(7), Integer.from_int(2)) is none
 expect divide(one, zero) is none
+
+expect List.filled_by(20, n => n - 2).filter(n => is_square(Integer.from_int(n)))
+  == [0, 1, 4, 9, 16]
 
 test "a square factor comes out of a root" (square_of: u32) {
   s = Integer.from_int(Int(square_of) + 1)

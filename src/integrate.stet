@@ -38,6 +38,7 @@ pub fn Integral.derivative(self) -> List<Piece> {
 pub fn integrate(given: Fraction) -> Integral {
   claim is_sum_of(given, result.parts.whole_and_proper())
   claim is_sum_of(given, result.parts.pieces())
+  claim result.parts.is_fully_split()
   claim is_sum_of(given, result.derivative())
 
   parts = decompose(given)

@@ -31,6 +31,20 @@ pub spec fn is_sum_of(fraction: Fraction, pieces: [Piece]) -> Bool {
   }
 }
 
+// Its numerator has a lower degree than its denominator, and each factor really appears there.
+pub spec fn Piece.is_proper(self) -> Bool {
+  @top.top.coefficients.size
+      <= @factors.sum(factor => (factor.base.coefficients.size - 1) * factor.power)
+    and every factor in @factors { factor.power >= 1 }
+}
+
+pub fn Piece.has_no_whole_part(self) -> Bool {
+  claim result == @is_proper()
+
+  @top.degree() < @factors.sum(factor => factor.base.degree() * factor.power)
+    and @factors.all(factor => factor.power >= 1)
+}
+
 // Puts the pieces over the fraction's denominator, and compares the numerators.
 pub fn adds_up(pieces: [Piece], fraction: Fraction) -> Bool {
   claim if result { is_sum_of(fraction, pieces) }

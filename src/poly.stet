@@ -141,9 +141,15 @@ pub fn Poly.root(self) -> Ratio {
   Ratio(@coefficient(0).neg(), @leading())
 }
 
-// Returns b^2 - 4ac for ax^2 + bx + c.
+// This is b^2 - 4ac for ax^2 + bx + c.
+pub spec fn discriminant_of(coefficients: [Integer]) -> Int {
+  [c, b, a] = coefficients else return 0
+  b.value() * b.value() - 4 * a.value() * c.value()
+}
+
 pub fn Poly.discriminant(self) -> Integer {
   require @degree() == 2
+  claim result.value() == discriminant_of(@coefficients)
 
   @coefficient(1).pow(2).sub(@leading().mul(@coefficient(0)).mul_int(4))
 }
