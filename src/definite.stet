@@ -1,4 +1,6 @@
 // Decides whether a definite integral converges, and evaluates it only if it does.
+import ./coprime { are_coprime, share_no_zero }
+import ./decompose { Decomposition }
 import ./exact { Exact, value_at }
 import ./factor { Factor, factorize }
 import ./fraction { Fraction }
@@ -55,12 +57,33 @@ pub spec fn have_no_zero(factors: [Factor], limits: Limits) -> Bool {
   }
 }
 
+// One of the factors is zero there, somewhere between the limits.
+pub spec fn Zero.is_of(self, factors: [Factor], limits: Limits) -> Bool {
+  factors.any(factor => factor.base == @base)
+    and @bracket.has_zero_of(@base)
+    and (@bracket.is_within(limits.from, limits.to) or @bracket.is_within(limits.to, limits.from))
+}
+
+// The piece's denominator is zero at each of these, and its numerator isn't, so it blows up there.
+pub spec fn are_poles(poles: [Zero], piece: Piece, limits: Limits) -> Bool {
+  piece.is_proper() and every pole in poles {
+    pole.is_of(piece.factors, limits) and share_no_zero(piece.top.top, pole.base)
+  }
+}
+
 pub fn examine(given: Fraction, limits: Limits) -> Outcome {
   // An integral only gets a value if the function is a polynomial plus a fraction whose denominator
   // is never zero between the limits, even at an irrational number.
   claim if result is :converges(found) {
     is_sum_of(given, found.integral.parts.whole_and_proper())
       and have_no_zero(found.integral.parts.proper.factors, limits)
+  }
+
+  // It's only said to blow up if it really does, in each place that's reported.
+  claim if result is :diverges_at(poles) {
+    not poles.is_empty() and any parts: Decomposition {
+      is_sum_of(given, parts.whole_and_proper()) and are_poles(poles, parts.proper, limits)
+    }
   }
 
   claim (result is :no_length)
@@ -70,7 +93,7 @@ pub fn examine(given: Fraction, limits: Limits) -> Outcome {
 
   integral = integrate(given)
   parts = integral.parts
-  poles = zeros_of(parts.proper.factors, limits)
+  poles = poles_of(parts.proper, limits)
   if not poles.is_empty() { return :diverges_at(poles) }
 
   zero_check = ZeroCheck {
@@ -96,8 +119,23 @@ fn dies_away(piece: Piece) -> Bool {
   piece.top.is_zero() or piece.top.degree() + 2 <= bottom_degree
 }
 
+fn poles_of(piece: Piece, limits: Limits) -> List<Zero> {
+  claim if result.is_empty() { have_no_zero(piece.factors, limits) }
+  claim if piece.is_proper() { are_poles(result, piece, limits) }
+
+  poles = zeros_of(piece.factors, limits)
+  for factor in piece.factors {
+    if poles.any(pole => pole.base == factor.base) and not are_coprime(piece.top.top, factor.base) {
+      panic("the fraction is in lowest terms")
+    }
+  }
+
+  poles
+}
+
 fn zeros_of(factors: [Factor], limits: Limits) -> List<Zero> {
   claim if result.is_empty() { have_no_zero(factors, limits) }
+  claim every zero in result { zero.is_of(factors, limits) }
 
   proof if limits.low().is_before(limits.high()) {
     nothing_is_between_reversed(limits.low(), limits.high())
