@@ -4,6 +4,7 @@ import ./decompose { Decomposition }
 import ./exact { Exact, value_at }
 import ./factor { Factor, factorize }
 import ./fraction { Fraction }
+import ./growth { dies_away, has_thick_tails, has_thin_tails }
 import ./integrate { Integral, integrate }
 import ./limit { Limit, nothing_is_between_reversed }
 import ./piece { Piece, is_sum_of }
@@ -21,7 +22,11 @@ pub fn Limits.high(self) -> read Limit {
   if @to.is_before(@from) { @from } else { @to }
 }
 
-pub fn Limits.are_finite(self) -> Bool { @from.is_finite() and @to.is_finite() }
+pub fn Limits.are_finite(self) -> Bool {
+  claim result == (@from is :finite(_) and @to is :finite(_))
+
+  @from.is_finite() and @to.is_finite()
+}
 
 // A zero of one factor of the denominator.
 pub data Zero { base: Poly, bracket: Bracket }
@@ -86,6 +91,11 @@ pub fn examine(given: Fraction, limits: Limits) -> Outcome {
     }
   }
 
+  // With an infinite limit, it only converges if the area out there is finite, and is only said to
+  // diverge at infinity if it isn't.
+  claim if result is :converges(_) { limits.are_finite() or has_thin_tails(given) }
+  claim if result is :diverges_at_infinity(_) { not limits.are_finite() and has_thick_tails(given) }
+
   claim (result is :no_length)
     == not (limits.from.is_before(limits.to) or limits.to.is_before(limits.from))
 
@@ -101,22 +111,15 @@ pub fn examine(given: Fraction, limits: Limits) -> Outcome {
     holes: zeros_of(factorize(given.common_factor()).factors(), limits),
   }
 
-  if not limits.are_finite() and not (parts.whole.is_zero() and dies_away(parts.proper)) {
-    return :diverges_at_infinity(zero_check)
-  }
+  if not limits.are_finite() and not dies_away(given) { return :diverges_at_infinity(zero_check) }
 
-  is_tangled = not limits.are_finite() and parts.unsolved is some(piece) and not dies_away(piece)
+  is_tangled =
+    not limits.are_finite() and parts.unsolved is some(piece) and not dies_away(piece.fraction())
   :converges(Convergent {
     zero_check,
     integral,
     evaluation: if is_tangled { none } else { evaluate(integral, limits) },
   })
-}
-
-// Does it fall at least as fast as 1/x^2? Only then does its integral to infinity converge.
-fn dies_away(piece: Piece) -> Bool {
-  bottom_degree = piece.factors.sum(factor => factor.base.degree() * factor.power)
-  piece.top.is_zero() or piece.top.degree() + 2 <= bottom_degree
 }
 
 fn poles_of(piece: Piece, limits: Limits) -> List<Zero> {

@@ -32,6 +32,8 @@ test "an infinite limit needs a function that dies away" {
   expect outcome("x/(x^2 + 1)", :minus_infinity, :infinity) is :diverges_at_infinity(_)
   expect outcome("1 + 1/x^2", at(1), :infinity) is :diverges_at_infinity(_)
   expect outcome("1/x^2", at(1), :infinity) is :converges(Convergent { evaluation: some(_), .. })
+  expect outcome("(x - 1)/(x^3 - x^2)", :infinity, at(1)) is :converges(_)
+  expect outcome("(x - 1)/(x^2 - x)", at(-1), :minus_infinity) is :diverges_at_infinity(_)
   expect outcome("0", at(1), :infinity) is :converges(_)
   expect outcome("1/(x^4 + 1)", at(1), :infinity)
     is :converges(Convergent { evaluation: some(_), .. })

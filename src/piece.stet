@@ -45,6 +45,9 @@ pub fn Piece.has_no_whole_part(self) -> Bool {
     and @factors.all(factor => factor.power >= 1)
 }
 
+// Multiplies out the denominator.
+pub fn Piece.fraction(self) -> Fraction { Fraction(@top.top, product(@factors).scale(@top.bottom)) }
+
 // Puts the pieces over the fraction's denominator, and compares the numerators.
 pub fn adds_up(pieces: [Piece], fraction: Fraction) -> Bool {
   claim if result { is_sum_of(fraction, pieces) }
