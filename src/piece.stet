@@ -91,9 +91,5 @@ fn Piece.top_over(self, common: Poly) -> Poly? {
 
   bottom = product(@factors).scale(@top.bottom)
   if bottom.is_zero() { return none }
-
-  // Division isn't proved, so its answer is multiplied back.
-  cofactor = try common.divide_evenly(bottom)
-  if bottom.mul(cofactor) != common { return none }
-  @top.top.mul(cofactor)
+  @top.top.mul(try common.divide_evenly(bottom))
 }

@@ -163,7 +163,11 @@ pub fn Poly.content(self) -> Integer {
 
 // Divides by a number that's known to be a factor of every coefficient.
 pub fn Poly.unscale(self, factor: Integer) -> Poly {
-  Poly(@coefficients.map(coefficient => integers.exact_quotient(coefficient, factor)))
+  claim every x: Int { factor.value() * result.at(x) == @at(x) }
+
+  quotients = @coefficients.map(coefficient => integers.exact_quotient(coefficient, factor))
+  proof all_terms_scale(quotients, @coefficients, factor.value())
+  Poly(quotients)
 }
 
 // Divides out the content, which leaves a positive leading coefficient.
@@ -175,29 +179,62 @@ pub data Division { scale: Integer, quotient: Poly, remainder: Poly }
 
 pub fn Poly.divide(self, divisor: Poly) -> Division {
   require not divisor.is_zero()
+  claim every x: Int {
+    result.scale.value() * @at(x) == result.quotient.at(x) * divisor.at(x) + result.remainder.at(x)
+  }
 
   lead = divisor.leading()
   var scale = one, rest = copy @coefficients
   var quotient = List.filled(max(@degree() - divisor.degree() + 1, 0), zero)
+  proof all_terms_scale(quotient, quotient, 0)
   for shift in reverse 0..quotient.size {
+    invariant every i in 0..shift { quotient[i].value() == 0 }
+    invariant every x: Int {
+      scale.value() * @at(x) == evaluate(quotient, x) * divisor.at(x) + evaluate(rest, x)
+    }
+
     top = shift + divisor.degree()
     missing = integers.exact_quotient(lead.abs(), integers.gcd(lead, rest[top]))
     if missing != one {
       scale = scale.mul(missing)
-      for edit coefficient in rest { coefficient = coefficient.mul(missing) }
-      for edit coefficient in quotient { coefficient = coefficient.mul(missing) }
+      multiply(edit rest, missing)
+      multiply(edit quotient, missing)
     }
 
+    prove every x: Int {
+      scale.value() * @at(x) == evaluate(quotient, x) * divisor.at(x) + evaluate(rest, x)
+    }
+
+    spec before = quotient
     quotient[shift] = integers.exact_quotient(rest[top], lead)
+    prove every x: Int {
+      evaluate(quotient, x) == evaluate(before, x) + quotient[shift].value() * x.power(shift)
+    } by {
+      one_term_changes(before, quotient, shift, x)
+    }
+
     add_multiple(edit rest, divisor.coefficients, quotient[shift].neg(), shift)
   }
 
   Division { scale, quotient: Poly(quotient), remainder: Poly(rest) }
 }
 
+fn multiply(edit coefficients: List<Integer>, factor: Integer) {
+  claim is_multiple(coefficients, old coefficients, factor.value())
+  claim every x: Int {
+    evaluate(coefficients, x) == factor.value() * evaluate(old coefficients, x)
+  }
+
+  for edit coefficient in coefficients { coefficient = coefficient.mul(factor) }
+  proof all_terms_scale(old coefficients, coefficients, factor.value())
+}
+
 // Returns none unless the quotient has integer coefficients and nothing is left over.
 pub fn Poly.divide_evenly(self, divisor: Poly) -> Poly? {
   require not divisor.is_zero()
+  claim if result is some(quotient) {
+    every x: Int { quotient.at(x) * divisor.at(x) == @at(x) }
+  }
 
   division = @divide(divisor)
   if division.scale == one and division.remainder.is_zero() { division.quotient } else { none }
@@ -205,6 +242,8 @@ pub fn Poly.divide_evenly(self, divisor: Poly) -> Poly? {
 
 // Divides by a polynomial that's known to be a factor.
 pub fn Poly.without_factor(self, factor: Poly) -> Poly {
+  claim every x: Int { result.at(x) * factor.at(x) == @at(x) }
+
   @divide_evenly(factor) else panic("the divisor is a factor")
 }
 
@@ -217,6 +256,19 @@ pub fn Poly.gcd(self, other: Poly) -> Poly {
   }
 
   larger
+}
+
+spec fn is_multiple(after: [Integer], before: [Integer], factor: Int) -> Bool {
+  after.size == before.size
+    and every i in 0..after.size { after[i].value() == factor * before[i].value() }
+}
+
+proof fn all_terms_scale(before: [Integer], after: [Integer], factor: Int) {
+  require is_multiple(after, before, factor)
+  claim every x: Int { evaluate(after, x) == factor * evaluate(before, x) }
+
+  last = before.size - 1
+  if last >= 0 { all_terms_scale(before[..last], after[..last], factor) }
 }
 
 proof fn one_term_changes(before: [Integer], after: [Integer], at: Int, x: Int) {
