@@ -1,3 +1,5 @@
+import sim
+
 fn reads_as(text: Str, top: [Int], bottom: [Int]) -> Bool {
   formula(text).fraction == Fraction(Poly.of(top), Poly.of(bottom))
 }
@@ -69,4 +71,136 @@ table Token | text: Str {
 test "any text is either read or refused at one of its columns" (tokens: List<Token>) {
   text = tokens.map(token => token.text).join("")
   _ = formula(text) catch e { expect 1 <= e.column <= text.char_count() + 1 }
+}
+
+// How tightly a text holds together, from the loosest.
+type Binding = sum | product | signed | power | atom
+
+// A text as a person might type it, and its value at one x, which is none if it divides by zero.
+// The value is worked out from numbers alone, with no polynomials.
+data Typed { text: Text, binding: Binding, value: Ratio?, ends_with_divisor: Bool = false }
+
+// Adds parentheses only if algebra needs them.
+fn Typed.at_least(self, binding: Binding) -> Typed {
+  if Int(@binding) >= Int(binding) { return self }
+  @enclosed()
+}
+
+fn Typed.enclosed(self) -> Typed {
+  text = if Sim.below(4) == 0 { "[{@text}]" } else { "({@text})" }
+  Typed { text, binding: :atom, value: @value }
+}
+
+fn spelled(ways: [Str]) -> Text { ways[Sim.below(ways.size)] }
+
+fn combined(a: Ratio?, operator: Char, b: Ratio?) -> Ratio? {
+  left = try a
+  right = try b
+  match operator {
+    '+' => left.add(right)
+    '-' => left.sub(right)
+    '*' => left.mul(right)
+    else => if right.is_zero() { none } else { left.div(right) }
+  }
+}
+
+fn draw_number() -> Typed {
+  whole = Sim.below(13)
+  places = Sim.below(1000)
+  (text, value) = match Sim.below(6) {
+    0 => ("{whole}.{places.zero_pad(3)}", Ratio.of(whole * 1000 + places, 1000))
+    1 => (".{places % 10}", Ratio.of(places % 10, 10))
+    2 => ("0{whole}.", Ratio.of(whole))
+    else => ("{whole}", Ratio.of(whole))
+  }
+
+  Typed { text, binding: :atom, value }
+}
+
+fn draw_power(base: Typed) -> Typed {
+  exponent = Sim.below(7) - 3
+  var value: Ratio? = base.value.map(_ => Ratio.of(1))
+  for _ in 0..exponent.abs() {
+    value = combined(value, if exponent < 0 { '/' } else { '*' }, base.value)
+  }
+
+  written = spelled(["{exponent}", "({exponent})", " {exponent}"])
+  Typed { text: base.at_least(:atom).text + spelled(["^", "**"]) + written, binding: :power, value }
+}
+
+fn draw_sum(left: Typed, operator: Char, right: Typed) -> Typed {
+  sign = spelled(if operator == '+' { ["+", " + "] } else { ["-", " - ", " − "] })
+  value = combined(left.value, operator, right.value)
+  Typed { text: left.text + sign + right.at_least(:product).text, binding: :sum, value }
+}
+
+fn draw_product(left: Typed, operator: Char, right: Typed) -> Typed {
+  sign = spelled(if operator == '/' { ["/", " / "] } else { ["*", " * ", "·", " × "] })
+  Typed {
+    text: left.at_least(:product).text + sign + right.at_least(:signed).text,
+    binding: :product,
+    value: combined(left.value, operator, right.value),
+    ends_with_divisor: operator == '/',
+  }
+}
+
+// This can follow another factor with no sign between them, as in 2x or x(x + 1)^2.
+fn Typed.as_next_factor(self) -> Text {
+  factor = @at_least(:power)
+  spelled(["", " "])
+    + if factor.text[0] is 'x' | '(' | '[' { factor.text } else { factor.enclosed().text }
+}
+
+fn draw_side_by_side(left: Typed, right: Typed) -> Typed {
+  first = if left.ends_with_divisor { left.enclosed() } else { left.at_least(:product) }
+  value = combined(left.value, '*', right.value)
+  Typed { text: first.text + right.as_next_factor(), binding: :product, value }
+}
+
+fn draw(x: Ratio, depth: Int) -> Typed {
+  if depth == 0 or Sim.below(8) == 0 {
+    return if Sim.below(2) == 0 {
+      Typed { text: "x", binding: :atom, value: x }
+    } else {
+      draw_number()
+    }
+  }
+
+  first = draw(x, depth - 1)
+  match Sim.below(9) {
+    0 => draw_sum(first, '+', draw(x, depth - 1))
+    1 => draw_sum(first, '-', draw(x, depth - 1))
+    2 => draw_product(first, '*', draw(x, depth - 1))
+    3 | 4 => draw_product(first, '/', draw(x, depth - 1))
+    5 => draw_side_by_side(first, draw(x, depth - 1))
+    6 => draw_power(first)
+    7 => Typed {
+      text: "-" + first.at_least(:signed).text,
+      binding: :signed,
+      value: first.value.map(value => value.neg()),
+    }
+    else => first.enclosed()
+  }
+}
+
+test "what's read has the value of the text that was typed" (top: i8, bottom: u8) {
+  x = Ratio.of(top, Int(bottom) + 1)
+  for depth in [1, 2, 2, 3, 3, 3, 4, 4, 4, 4] {
+    typed = draw(x, depth)
+    value = typed.value else {
+      expect refusal(typed.text) == "accepted" or refusal(typed.text).ends_with("divides by zero")
+      continue
+    }
+
+    Fraction { top: above, bottom: below } = formula(typed.text).fraction
+    expect (typed.text, combined(above.value_at(x), '/', below.value_at(x))) == (typed.text, value)
+  }
+}
+
+test "a factor beside any divisor is refused, and never guessed at" (x: i8) {
+  at = Ratio.of(x)
+  quotient = draw_product(draw(at, 2), '/', draw(at, 2))
+  if quotient.value is none { return }
+  expect refusal(quotient.text + draw(at, 2).as_next_factor())
+    .contains("is this part of the denominator?")
 }
