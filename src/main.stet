@@ -40,6 +40,14 @@ fn read_limit(name: Str, text: Str) -> Limit {
 }
 
 fn solve(options: Options) -> Text {
+  claim if succeeds {
+    if options.from is none {
+      working.indefinite returned result
+    } else {
+      working.definite returned result
+    }
+  }
+
   formula = read_formula("the fraction", options.fraction.text())
   variable = formula.variable else "x"
   match (options.from, options.to) {
@@ -53,6 +61,10 @@ fn solve(options: Options) -> Text {
 }
 
 fn main() -> u8 {
+  // The working is printed whole and unchanged.
+  claim before io.write_stdout(output) { solve returned output }
+  claim after solve returned _ { io.write_stdout called }
+
   options = cli.read<Options>("partfrac") catch e { return cli.report(e) }
   output = solve(options) catch e {
     return io.report(2, "partfrac: {system.unquoted_line(e.message)}")

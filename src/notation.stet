@@ -15,6 +15,11 @@ pub data Notation { variable: Text }
 
 // Joins terms with their signs, and leaves out any that are 0.
 pub fn sum(terms: [Text]) -> Text {
+  // A second term that isn't negative or 0 is kept whole.
+  claim if terms is [first, second] and second is not "" | "0" and not second.starts_with("-") {
+    result == if first is "" | "0" { second } else { first + " + " + second }
+  }
+
   var text = ""
   for term in terms {
     if term == "0" { continue }

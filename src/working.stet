@@ -1,9 +1,9 @@
 // Sets out a solution in numbered steps. The mathematics is done elsewhere.
-part working/splitting, working/integrating, working/evaluating
+part working/splitting, working/integrating, working/evaluating, working/answer
 
 import ./decimal
 import ./decompose { Decomposition, Simple }
-import ./definite { Convergent, Limits, Zero, ZeroCheck, examine }
+import ./definite { Convergent, Limits, Outcome, Zero, ZeroCheck, examine }
 import ./exact { Exact }
 import ./factor { Factor, product }
 import ./fraction { Fraction }
@@ -19,15 +19,25 @@ import ./zeros
 
 type Working {
   notation: Notation,
-  text: Text = "",
+  text: Text,
   steps: Int = 0,
   letters: List<Text> = [],  // These have been used for unknowns.
 }
 
 pub fn indefinite(given: Fraction, variable: Str) -> Text {
-  var working = Working { notation: Notation { variable } }
-  problem = working.integral(working.notation.fraction(given))
-  working.text.add("{problem}\n")
+  // The working ends with the answer for the integral that passed its checks.
+  claim if integrate(given) returns integral {
+    ["C", "K"].any(
+      constant => result.ends_with(
+        heading
+          + indefinite_answer(problem_text(given, variable, none), integral, variable, constant)
+          + "\n"
+      )
+    )
+  }
+
+  problem = problem_text(given, variable, none)
+  var working = Working { notation: Notation { variable }, text: "{problem}\n" }
   working.cancel(given)
 
   integral = integrate(given)
@@ -35,39 +45,42 @@ pub fn indefinite(given: Fraction, variable: Str) -> Text {
   working.integrate(integral)
 
   constant = if working.letters.has("C") { "K" } else { "C" }
-  working.answer("{problem} = {sum([working.solved_and_unsolved(integral), constant])}")
-  working.note_unsolved(integral.parts)
-  working.text
+  "{working.text}{heading}{indefinite_answer(problem, integral, variable, constant)}\n"
 }
 
 pub fn definite(given: Fraction, variable: Str, limits: Limits) -> Text {
-  var working = Working { notation: Notation { variable } }
-  problem = working.integral(working.notation.fraction(given), limits)
-  working.text.add("{problem}\n")
+  // The working ends with the answer for what `examine` found.
+  claim if examine(given, limits) returns outcome {
+    result.ends_with(
+      heading
+        + definite_answer(problem_text(given, variable, limits), outcome, variable, limits)
+        + "\n"
+    )
+  }
+
+  problem = problem_text(given, variable, limits)
+  var working = Working { notation: Notation { variable }, text: "{problem}\n" }
   working.cancel(given)
 
   fraction = given.in_lowest_terms()
-  match examine(given, limits) {
-    :no_length => working.answer("{problem} = 0, because the limits are equal.")
-    :diverges_at(poles) => {
-      working.check_finds_poles(fraction, poles)
-      working.answer("{problem} DIVERGES: the function blows up at {working.places(poles)}.")
-    }
+  outcome = examine(given, limits)
+  match outcome {
+    :no_length => {}
+    :diverges_at(poles) => working.check_finds_poles(fraction, poles)
     :diverges_at_infinity(zero_check) => {
       working.check_passes(fraction, zero_check, limits)
       working.check_infinity(fraction, converges: false)
-      working.answer("{problem} DIVERGES: the function doesn't die away fast enough at infinity.")
     }
     :converges(found) => {
       working.check_passes(fraction, found.zero_check, limits)
       if not limits.are_finite() { working.check_infinity(fraction, converges: true) }
       working.split(fraction, found.integral.parts)
       working.integrate(found.integral)
-      working.conclude(problem, found, limits)
+      working.evaluate(found, limits)
     }
   }
 
-  working.text
+  "{working.text}{heading}{definite_answer(problem, outcome, variable, limits)}\n"
 }
 
 fn Working.step(edit self, title: Str) {
@@ -79,17 +92,20 @@ fn Working.line(edit self, line: Str, depth: Size = 1) {
   @text.add("{"   ".repeat(depth)}{line}\n")
 }
 
-fn Working.answer(edit self, line: Str) {
-  @text.add("\nAnswer\n")
-  @line(line)
+fn problem_text(given: Fraction, variable: Str, limits: Limits?) -> Text {
+  integral_of(Notation { variable }.fraction(given), variable, limits)
 }
 
-fn Working.integral(self, integrand: Str, limits: Limits? = none) -> Text {
+fn Working.integral(self, integrand: Str) -> Text {
+  integral_of(integrand, @notation.variable, none)
+}
+
+fn integral_of(integrand: Str, variable: Str, limits: Limits?) -> Text {
   range = if limits is some(both) { "from {both.from} to {both.to} of " } else { "" }
 
   // A sum needs parentheses, but a fraction doesn't.
   is_fraction = integrand.contains("(")
-  "∫ {range}{if is_fraction { integrand } else { grouped(integrand) }} d{@notation.variable}"
+  "∫ {range}{if is_fraction { integrand } else { grouped(integrand) }} d{variable}"
 }
 
 fn Working.cancel(edit self, given: Fraction) {

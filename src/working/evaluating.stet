@@ -5,7 +5,9 @@ const check_title = "Check whether the denominator reaches zero between the limi
 
 fn Working.check_finds_poles(edit self, fraction: Fraction, poles: [Zero]) {
   @step(check_title)
-  @line("It does: {@notation.poly(fraction.bottom)} is zero at {@places(poles)}.")
+  @line(
+    "It does: {@notation.poly(fraction.bottom)} is zero at {places(poles, @notation.variable)}."
+  )
   @line("The numerator isn't zero there, so the function blows up, and the area is unbounded.")
   @line("Subtracting the values of an antiderivative at the limits would give a wrong answer.")
 }
@@ -18,13 +20,13 @@ fn Working.check_passes(edit self, fraction: Fraction, check: ZeroCheck, limits:
   } else if check.poles_outside.is_empty() {
     @line("{denominator} has no real zeros.")
   } else {
-    @line("{denominator} is zero only at {@places(check.poles_outside)}.")
+    @line("{denominator} is zero only at {places(check.poles_outside, @notation.variable)}.")
     @line("So it's never zero from {limits.from} to {limits.to}.")
   }
 
   if not check.holes.is_empty() {
     @line(
-      "The canceled factor is zero at {@places(check.holes)}, but a hole doesn't change the integral."
+      "The canceled factor is zero at {places(check.holes, @notation.variable)}, but a hole doesn't change the integral."
     )
   }
 }
@@ -45,8 +47,8 @@ fn Working.check_infinity(edit self, fraction: Fraction, converges: Bool) {
 }
 
 // Names the zeros from left to right, as in "x = -√2, x = 0 and x ≈ 1.2599210499".
-fn Working.places(self, points: [Zero]) -> Text {
-  var located = points.map(point => (point.bracket.narrow(point.base, tolerance), @place(point)))
+fn places(points: [Zero], x: Str) -> Text {
+  var located = points.map(point => (point.bracket.narrow(point.base, tolerance), place(point, x)))
   located.sort_with((a, b) => a.0.sub(b.0).sign() < 0)
   listed(located.map(each => each.1))
 }
@@ -54,9 +56,8 @@ fn Working.places(self, points: [Zero]) -> Text {
 // This is well below the last decimal place that's shown.
 const tolerance = Ratio.of(1, 1_000_000_000_000_000)
 
-fn Working.place(self, point: Zero) -> Text {
+fn place(point: Zero, x: Str) -> Text {
   Zero { base, bracket } = point
-  x = @notation.variable
   match base.degree() {
     1 => "{x} = {base.root()}"
     // A base rises through its larger root, since its leading coefficient is positive.
@@ -65,37 +66,22 @@ fn Working.place(self, point: Zero) -> Text {
   }
 }
 
-fn Working.conclude(edit self, problem: Str, found: Convergent, limits: Limits) {
-  parts = found.integral.parts
-  evaluation = found.evaluation else {
-    @answer("{problem} converges, but its solved and unsolved pieces don't converge separately.")
-    return @note_unsolved(parts)
-  }
-
+fn Working.evaluate(edit self, found: Convergent, limits: Limits) {
+  evaluation = found.evaluation else return
   antiderivative = @notation.antiderivative(found.integral.solved)
-  value = exact_value(evaluation.difference)
-  if antiderivative != "0" {
-    @step(
-      if parts.unsolved is none {
-        "Evaluate at the limits"
-      } else {
-        "Evaluate the solved part at the limits"
-      }
-    )
-    @line("F({@notation.variable}) = {antiderivative}")
-    @line(@value_at(limits.to, evaluation.at_to))
-    @line(@value_at(limits.from, evaluation.at_from))
-    @line("F({limits.to}) - F({limits.from}) = {value}")
-  }
+  if antiderivative == "0" { return }
 
-  if parts.unsolved is some(unsolved) {
-    @answer("{problem} = {sum([value, @integral(@notation.piece(unsolved), limits)])}")
-    @note_unsolved(parts)
-  } else if evaluation.difference.is_whole() {
-    @answer("{problem} = {value}")
-  } else {
-    @answer("{problem} = {value} ≈ {decimal.of_exact(evaluation.difference)}")
-  }
+  @step(
+    if found.integral.parts.unsolved is none {
+      "Evaluate at the limits"
+    } else {
+      "Evaluate the solved part at the limits"
+    }
+  )
+  @line("F({@notation.variable}) = {antiderivative}")
+  @line(@value_at(limits.to, evaluation.at_to))
+  @line(@value_at(limits.from, evaluation.at_from))
+  @line("F({limits.to}) - F({limits.from}) = {exact_value(evaluation.difference)}")
 }
 
 fn Working.value_at(self, limit: Limit, value: Exact) -> Text {

@@ -75,15 +75,3 @@ fn Working.completed_square(self, quadratic: Poly) -> Text {
   form = sum([multiple(Ratio.whole(quadratic.leading()), square), "{quadratic.value_at(vertex)}"])
   "Complete the square: {@notation.poly(quadratic)} = {form}"
 }
-
-fn Working.solved_and_unsolved(self, integral: Integral) -> Text {
-  solved = @notation.antiderivative(integral.solved)
-  unsolved = integral.parts.unsolved else return solved
-  sum([solved, @integral(@notation.piece(unsolved))])
-}
-
-fn Working.note_unsolved(edit self, parts: Decomposition) {
-  unsolved = parts.unsolved else return
-  bases = listed(unsolved.factors.map(factor => @notation.poly(factor.base)))
-  @line("UNSOLVED: an integral remains, because {bases} couldn't be split.")
-}

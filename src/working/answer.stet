@@ -1,0 +1,80 @@
+// The answer that ends the working. It's kept apart from the steps, so that the claims can say
+// just what it holds.
+part of working
+
+const heading = "\nAnswer\n   "
+
+// This line follows an answer that has an unsolved piece.
+spec fn mark(piece: Piece, variable: Str) -> [u8] {
+  "\n   UNSOLVED: an integral remains, because " + bases_of(piece, variable) + " couldn't be split."
+}
+
+fn indefinite_answer(problem: Str, integral: Integral, variable: Str, constant: Str) -> Text {
+  require constant is "C" | "K"
+
+  // An unsolved piece stays in the answer as an integral, and is marked.
+  claim if integral.parts.unsolved is some(piece) {
+    result.ends_with(remaining(piece, variable, none) + " + " + constant + mark(piece, variable))
+  }
+
+  solved = Notation { variable }.antiderivative(integral.solved)
+  piece = integral.parts.unsolved else return "{problem} = {sum([solved, constant])}"
+  both = sum([solved, remaining(piece, variable, none)])
+  "{problem} = {both} + {constant}{unsolved_note(piece, variable)}"
+}
+
+fn definite_answer(problem: Str, outcome: Outcome, variable: Str, limits: Limits) -> Text {
+  // A divergent integral is reported as one, where it would have had a value.
+  claim if outcome is :diverges_at(_) | :diverges_at_infinity(_) {
+    result.starts_with(problem + " DIVERGES: ")
+  }
+
+  // An unsolved piece is marked. It stays as an integral, with no decimal after it, unless the
+  // whole problem does.
+  claim if outcome is :converges(found) and found.integral.parts.unsolved is some(piece) {
+    if found.evaluation is none {
+      result == problem + not_separately + mark(piece, variable)
+    } else {
+      result.ends_with(remaining(piece, variable, limits) + mark(piece, variable))
+    }
+  }
+
+  match outcome {
+    :no_length => "{problem} = 0, because the limits are equal."
+    :diverges_at(poles) => "{problem} DIVERGES: the function blows up at {places(poles, variable)}."
+    :diverges_at_infinity(_) =>
+      "{problem} DIVERGES: the function doesn't die away fast enough at infinity."
+    :converges(found) => convergent_answer(problem, found, variable, limits)
+  }
+}
+
+const not_separately = " converges, but its solved and unsolved pieces don't converge separately."
+
+fn convergent_answer(problem: Str, found: Convergent, variable: Str, limits: Limits) -> Text {
+  unsolved = found.integral.parts.unsolved
+  note = if unsolved is some(piece) { unsolved_note(piece, variable) } else { "" }
+  evaluation = found.evaluation else return "{problem}{not_separately}{note}"
+
+  value = exact_value(evaluation.difference)
+  if unsolved is some(piece) {
+    "{problem} = {sum([value, remaining(piece, variable, limits)])}{note}"
+  } else if evaluation.difference.is_whole() {
+    "{problem} = {value}"
+  } else {
+    "{problem} = {value} ≈ {decimal.of_exact(evaluation.difference)}"
+  }
+}
+
+fn remaining(unsolved: Piece, variable: Str, limits: Limits?) -> Text {
+  claim result.starts_with("∫ ")
+
+  integral_of(Notation { variable }.piece(unsolved), variable, limits)
+}
+
+fn unsolved_note(unsolved: Piece, variable: Str) -> Text {
+  "\n   UNSOLVED: an integral remains, because {bases_of(unsolved, variable)} couldn't be split."
+}
+
+fn bases_of(piece: Piece, variable: Str) -> Text {
+  listed(piece.factors.map(factor => Notation { variable }.poly(factor.base)))
+}
