@@ -7,7 +7,8 @@ import ./ratio { Ratio }
 
 const places = 10
 
-// These cover the decimal places, and leave ample room for the errors of rounding in a series.
+// These cover the 30 places that are checked, and leave ample room for the errors of rounding in a
+// series.
 const spare_bits = 160
 
 pub fn of_ratio(value: Ratio) -> Text {
@@ -18,7 +19,7 @@ pub fn of_ratio(value: Ratio) -> Text {
   "{if scaled.negative { "-" } else { "" }}{digits[..point]}.{digits[point..]}"
 }
 
-pub fn of_exact(value: Exact) -> Text {
+pub fn approximate(value: Exact) -> Ratio {
   var total = Ratio.of(0)
   for amount in value.amounts {
     // An error in the constant is multiplied by its coefficient, and by any √d.
@@ -28,7 +29,7 @@ pub fn of_exact(value: Exact) -> Text {
     )
   }
 
-  of_ratio(total)
+  total
 }
 
 fn bit_length(n: Integer) -> Size { n.magnitude.bit_length() }

@@ -1,7 +1,7 @@
 import ./exact { Amount }
 
 fn times(coefficient: Ratio, take constant: Constant) -> Text {
-  of_exact(Exact([Amount { coefficient, constant }]))
+  of_ratio(approximate(Exact([Amount { coefficient, constant }])))
 }
 
 expect of_ratio(Ratio.of(-2, 3)) == "-0.6666666667"

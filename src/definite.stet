@@ -1,5 +1,6 @@
 // Decides whether a definite integral converges, and evaluates it only if it does.
 import ./coprime { are_coprime, share_no_zero }
+import ./decimal
 import ./decompose { Decomposition }
 import ./exact { Exact, value_at }
 import ./factor { Factor, factorize }
@@ -9,6 +10,8 @@ import ./integrate { Integral, integrate }
 import ./limit { Limit, nothing_is_between_reversed }
 import ./piece { Piece, is_sum_of }
 import ./poly { Poly }
+import ./ratio { Ratio }
+import ./recheck
 import ./zeros { Bracket, avoids_zero }
 
 // The limits may be in either order.
@@ -52,7 +55,11 @@ pub data Convergent {
 }
 
 // These are values of the solved part of the integral.
-pub data Evaluation { at_from: Exact, at_to: Exact, difference: Exact }
+pub data Evaluation { at_from: Exact, at_to: Exact, difference: Exact, approximation: Ratio }
+
+pub fn Evaluation.is_confirmed(self, integral: Integral, limits: Limits) -> Bool {
+  recheck.confirms(integral.solved, limits.from, limits.to, @difference, @approximation)
+}
 
 // This names both orders, so that it doesn't depend on the code that puts the limits in order.
 pub spec fn have_no_zero(factors: [Factor], limits: Limits) -> Bool {
@@ -95,6 +102,19 @@ pub fn examine(given: Fraction, limits: Limits) -> Outcome {
   // diverge at infinity if it isn't.
   claim if result is :converges(_) { limits.are_finite() or has_thin_tails(given) }
   claim if result is :diverges_at_infinity(_) { not limits.are_finite() and has_thick_tails(given) }
+
+  // A value comes from an antiderivative that passed its check, and was worked out in two ways.
+  // It's only left out if a piece is unsolved and a limit is infinite.
+  claim if result is :converges(found) {
+    is_sum_of(given, found.integral.derivative()) and match found.evaluation {
+      some(evaluation) => evaluation.is_confirmed(found.integral, limits)
+      none => found.integral.parts.unsolved is not none and not limits.are_finite()
+    }
+  }
+
+  claim if result is :converges(found) {
+    is_sum_of(given, found.integral.parts.pieces()) and found.integral.parts.is_fully_split()
+  }
 
   claim (result is :no_length)
     == not (limits.from.is_before(limits.to) or limits.to.is_before(limits.from))
@@ -151,7 +171,12 @@ fn zeros_of(factors: [Factor], limits: Limits) -> List<Zero> {
 }
 
 fn evaluate(integral: Integral, limits: Limits) -> Evaluation {
+  claim result.is_confirmed(integral, limits)
+
   at_from = value_at(integral.solved, limits.from)
   at_to = value_at(integral.solved, limits.to)
-  Evaluation { at_from, at_to, difference: at_to.sub(at_from) }
+  difference = at_to.sub(at_from)
+  found = Evaluation { at_from, at_to, difference, approximation: decimal.approximate(difference) }
+  if not found.is_confirmed(integral, limits) { panic("the value is the same by both methods") }
+  found
 }

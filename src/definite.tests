@@ -1,4 +1,3 @@
-import ./ratio { Ratio }
 import ./samples { Base, Sample, fraction_of }
 
 fn at(top: Int, bottom: Int = 1) -> Limit { :finite(Ratio.of(top, bottom)) }
@@ -61,4 +60,35 @@ test "it diverges just when a root that isn't canceled is within the limits" (
 
   found = outcome(chosen.text(), at(from, 2), at(to, 2))
   expect if has_pole { found is :diverges_at(_) } else { found is :converges(_) }
+}
+
+// A limit is a multiple of 1/8 times a power of ten, or else infinite.
+type End = minus_infinity | infinity | near(i8) | far(i8, Digits)
+type Digits = Int where 1 <= it <= 40
+
+fn End.limit(self) -> Limit {
+  match self {
+    :minus_infinity => :minus_infinity
+    :infinity => :infinity
+    :near(eighths) => at(eighths, 8)
+    :far(eighths, digits) => :finite(Ratio.of(eighths, 8).mul(Ratio.of(10).pow(digits)))
+  }
+}
+
+fn value(sample: Sample, from: End, to: End) -> Ratio? {
+  :converges(found) =
+    examine(sample.fraction(), Limits { from: from.limit(), to: to.limit() }) else return none
+  found.evaluation?.approximation
+}
+
+test "values pass their check, and add up across neighboring intervals" (
+  sample: Sample,
+  ends: [End; 3],
+) {
+  [a, b, c] = ends
+  first = value(sample, a, b) else return
+  second = value(sample, b, c) else return
+  if a.limit() == c.limit() { return }
+  both = value(sample, a, c) else panic("each part converges")
+  expect first.add(second).sub(both).abs().sub(Ratio.of(1, 10).pow(30)).sign() < 0
 }

@@ -39,6 +39,14 @@ fn definite_answer(problem: Str, outcome: Outcome, variable: Str, limits: Limits
     }
   }
 
+  // Otherwise it gives the value that was checked.
+  claim if outcome is :converges(found)
+      and found.integral.parts.unsolved is none
+      and found.evaluation is some(evaluation) {
+    exactly = problem + " = " + exact_value(evaluation.difference)
+    result == exactly or result == exactly + " ≈ " + decimal.of_ratio(evaluation.approximation)
+  }
+
   match outcome {
     :no_length => "{problem} = 0, because the limits are equal."
     :diverges_at(poles) => "{problem} DIVERGES: the function blows up at {places(poles, variable)}."
@@ -61,7 +69,7 @@ fn convergent_answer(problem: Str, found: Convergent, variable: Str, limits: Lim
   } else if evaluation.difference.is_whole() {
     "{problem} = {value}"
   } else {
-    "{problem} = {value} ≈ {decimal.of_exact(evaluation.difference)}"
+    "{problem} = {value} ≈ {decimal.of_ratio(evaluation.approximation)}"
   }
 }
 
