@@ -3,14 +3,12 @@
 
 This shares no code with the program, so it also catches a right answer that's written out wrongly.
 """
-import os
 import random
 import re
-import subprocess
 from collections import Counter
-from decimal import Decimal, getcontext
+from decimal import Decimal
 
-getcontext().prec = 80  # The printed terms can cancel in more digits than a float has.
+from program import function, number, run
 
 # Each base, with its real roots.
 BASES = {
@@ -20,33 +18,6 @@ BASES = {
 }
 POINTS = [Decimal("-1.9"), Decimal("0.3"), Decimal("2.7")]
 checked = Counter()
-
-
-def arctan(y):
-    for _ in range(8):
-        y /= 1 + (1 + y * y).sqrt()
-    return 256 * sum(y * (-y * y) ** n / (2 * n + 1) for n in range(1, 20)) + 256 * y
-
-
-FUNCTIONS = dict(ln=Decimal.ln, sqrt=Decimal.sqrt, abs=abs, arctan=arctan)
-NAMES = dict(FUNCTIONS, Decimal=Decimal, pi=4 * arctan(Decimal(1)))
-
-
-def number(text):
-    return function(text)(0)
-
-
-def function(text, unknowns={}):
-    """Turns the printed notation into a function of x, by the usual rules of precedence."""
-    text = re.sub(r"ln\|([^|]*)\|", r"ln(abs(\1))", text)
-    text = re.sub(r"√(\d+)", r"sqrt(\1)", text)
-    code, after_value = "", False
-    for token in re.findall(r"\d+|arctan|sqrt|abs|ln|A_\d+|\S", text):
-        if after_value and token not in "+-/^)":
-            code += "*"
-        code += f"Decimal({token})" if token.isdigit() else {"^": "**", "π": "pi"}.get(token, token)
-        after_value = token not in FUNCTIONS and token not in "+-/^("
-    return eval("lambda x: " + code, dict(NAMES, **unknowns))
 
 
 def derivative(text):
@@ -113,10 +84,6 @@ def check_infinite(output, given, has_pole):
     for sign, value in re.findall(r"F\((-?)∞\) = (.*), taking", output):
         antiderivative = function(re.search(r"F\(x\) = (.*)", output)[1])
         expect_close("infinity", antiderivative(-far if sign else far), number(value))
-
-
-def run(*arguments):
-    return subprocess.run([os.environ["PROGRAM"], *arguments], check=True, capture_output=True, encoding="utf-8").stdout
 
 
 rng = random.Random(1)

@@ -1,0 +1,195 @@
+#!/usr/bin/env python3
+"""Checks the built program's answers to definite integrals, as an instructor would copy them.
+
+The factors and limits are random. Poles are counted by Sturm's theorem, and values are found by
+numerical integration of the typed text, so neither uses partial fractions.
+"""
+import math
+import random
+import re
+from collections import Counter
+from decimal import Decimal
+from fractions import Fraction
+
+from program import function, number, run
+
+INFINITY = Decimal("inf")
+checked = Counter()
+
+
+# A polynomial is a list of coefficients, with the leading one first.
+def multiply(p, q):
+    return [sum(a * q[k - i] for i, a in enumerate(p) if 0 <= k - i < len(q)) for k in range(len(p) + len(q) - 1)]
+
+
+def divide(p, q):
+    quotient = []
+    while len(p) >= len(q):
+        quotient.append(Fraction(p[0]) / q[0])
+        p = [a - quotient[-1] * b for a, b in zip(p, q + [0] * len(p))][1:]
+    while p and p[0] == 0:
+        p = p[1:]
+    return quotient, p
+
+
+def gcd(p, q):
+    return gcd(q, divide(p, q)[1]) if q else p
+
+
+def derivative(p):
+    return [a * (len(p) - 1 - i) for i, a in enumerate(p[:-1])]
+
+
+def sign_at(p, x):
+    if x.is_infinite():
+        value = p[0] * (1 if x > 0 else -1) ** (len(p) - 1)
+    else:
+        value = sum(a * Fraction(x) ** i for i, a in enumerate(reversed(p)))
+    return (value > 0) - (value < 0)
+
+
+def zero_counter(p):
+    """Returns a function that counts p's distinct zeros from one limit to another, ends included."""
+    chain = [divide(p, gcd(p, derivative(p)))[0]]
+    following = derivative(chain[0])
+    while following:
+        chain.append(following)
+        following = [-a for a in divide(chain[-2], chain[-1])[1]]
+
+    def changes(x):
+        signs = [sign for each in chain if (sign := sign_at(each, x))]
+        return sum(a != b for a, b in zip(signs, signs[1:]))
+
+    return lambda low, high: changes(low) - changes(high) + (sign_at(chain[0], low) == 0)
+
+
+def gauss_points(n):
+    """Finds the zeros of a Legendre polynomial by Newton's method, each with its weight."""
+    for i in range(n):
+        x = Decimal(math.cos(math.pi * (i + 0.75) / (n + 0.5)))
+        for _ in range(8):
+            before, value = 1, x
+            for k in range(2, n + 1):
+                before, value = value, ((2 * k - 1) * x * value - (k - 1) * before) / k
+            slope = n * (x * value - before) / (x * x - 1)
+            x -= value / slope
+        yield x, 2 / ((1 - x * x) * slope * slope)
+
+
+GAUSS = list(gauss_points(20))
+
+
+def finite_area(f, a, b, depth=0):
+    def rule(a, b):
+        return (b - a) / 2 * sum(weight * f((a + b + (b - a) * x) / 2) for x, weight in GAUSS)
+
+    assert depth < 60, "this integral doesn't converge"
+    middle = (a + b) / 2
+    halves = rule(a, middle) + rule(middle, b)
+    if abs(halves - rule(a, b)) < Decimal("1e-30"):
+        return halves
+    return finite_area(f, a, middle, depth + 1) + finite_area(f, middle, b, depth + 1)
+
+
+def area(f, a, b):
+    if a > b:
+        return -area(f, b, a)
+    if a == -INFINITY:
+        return area(lambda x: f(-x), -b, INFINITY) if b.is_finite() else area(f, a, Decimal(0)) + area(f, Decimal(0), b)
+    if b == INFINITY:
+        return finite_area(lambda t: f(a + 1 / t - 1) / (t * t), Decimal(0), Decimal(1))
+    return finite_area(f, a, b)
+
+
+def check(text, top, bottom, start, end, answer):
+    low, high = sorted([start, end])
+    count_poles = zero_counter(divide(bottom, gcd(bottom, top))[0])
+    if poles := count_poles(low, high):
+        listed = answer.split(" dx DIVERGES: the function blows up at ")[1].removesuffix(".")
+        places = re.split(", | and ", listed)
+        near = Decimal("1e-10")
+        points = [Decimal(place[4:]) if "≈" in place else number(place[4:]) for place in places]
+        assert len(points) == poles and points == sorted(set(points))
+        assert all(low <= x <= high and count_poles(x - near / 2, x + near / 2) for x in map(Decimal, points))
+        return "pole"
+
+    limits = ["finite", "half line", "whole line"][start.is_infinite() + end.is_infinite()]
+    if limits != "finite" and len(top) + 2 > len(bottom):
+        assert answer.endswith("DIVERGES: the function doesn't die away fast enough at infinity.")
+        return "too slow"
+    if answer.endswith(" dx converges, but its solved and unsolved pieces don't converge separately."):
+        assert limits != "finite"
+        return "not separately"
+
+    exact, _, approximate = answer.split(" dx = ", 1)[1].partition(" ≈ ")
+    value = number(re.sub(r"∫ from .* dx", "0", exact))
+    expected = area(function(text), start, end)
+    if unsolved := re.search(r"∫ from (\S+) to (\S+) of (.*) dx", exact):
+        value += area(function(unsolved[3]), printed_limit(unsolved[1]), printed_limit(unsolved[2]))
+        assert not approximate
+    elif not re.fullmatch(r"-?\d+", exact):
+        # The slack allows for a value that's exactly halfway between two decimals.
+        assert re.fullmatch(r"-?\d+\.\d{10}", approximate)
+        assert abs(Decimal(approximate) - expected) < Decimal("0.5e-10") + Decimal("1e-25")
+    assert abs(value - expected) < Decimal("1e-25"), f"{value} isn't {expected}"
+    return "unsolved" if unsolved else limits
+
+
+def printed_limit(text):
+    return Decimal(text.replace("∞", "inf")) if "∞" in text else number(text)
+
+
+def draw_poly(degree):
+    return [rng.choice([1, 1, 2, 3, -1, -5])] + [rng.randint(-9, 9) for _ in range(degree)]
+
+
+def draw_base():
+    if rng.random() < 0.35:
+        # This has no real root, but may come close to having one.
+        a, b = rng.randint(1, 5), rng.randint(-20, 20)
+        return [a, b, b * b // (4 * a) + rng.randint(1, 9)]
+    return draw_poly(rng.choice([1, 1, 2, 2, 2, 3, 4]))
+
+
+def written(p):
+    return "(" + "".join(f"{a:+}x^{len(p) - 1 - i}" for i, a in enumerate(p)) + ")"
+
+
+def draw_limit():
+    """Returns a limit, and one way to type it."""
+    if rng.random() < 0.35:
+        text = rng.choice(["inf", "-inf"])
+        return Decimal(text), text
+    top, bottom = rng.randint(-30, 30), rng.choice([1, 2, 5, 8])
+    return Decimal(top) / bottom, rng.choice([f"{top}/{bottom}", str(Decimal(top) / bottom)])
+
+
+rng = random.Random(1)
+for _ in range(1000):
+    bases = [draw_base() for _ in range(rng.randint(1, 3))]
+    powers = [rng.choice([1, 1, 2, 3]) for _ in bases]
+    top, bottom = draw_poly(rng.choice([0, 1, 2, 3, 5])), [1]
+    text = written(top)
+    if rng.random() < 0.2:
+        top, text = multiply(top, bases[0]), text + written(bases[0])
+    text += "/(" + "".join(f"{written(base)}^{power}" for base, power in zip(bases, powers)) + ")"
+    for base, power in zip(bases, powers):
+        for _ in range(power):
+            bottom = multiply(bottom, base)
+
+    (start, typed_start), (end, typed_end) = draw_limit(), draw_limit()
+    if rng.random() < 0.15:
+        (start, typed_start), (end, typed_end) = rng.sample([(-INFINITY, "-∞"), (INFINITY, "+inf")], 2)
+    if start == end:
+        continue
+    output = run(text, "--from", typed_start, "--to", typed_end)
+    try:
+        answer, *notes = output.split("\nAnswer\n")[1].splitlines()
+        kind = check(text, top, bottom, start, end, answer)
+        assert [note.split()[0] for note in notes] == ["UNSOLVED:"] * (kind in ["unsolved", "not separately"])
+        checked[kind] += 1
+    except Exception:
+        print(text, typed_start, typed_end, output, sep="\n")
+        raise
+
+assert len(checked) == 7 and min(checked.values()) >= 10, checked
