@@ -6,6 +6,7 @@ import ./piece { Piece, adds_up, is_sum_of }
 import ./poly { Poly, discriminant_of }
 import ./ratio { Ratio }
 import ./ratio_poly { RatioPoly }
+import ./unsplittable { has_no_simple_factor, is_unsplittable }
 
 // A fraction over a power of a linear or quadratic base. Its top has a lower degree than the base.
 pub data Simple { top: RatioPoly, factor: Factor }
@@ -39,12 +40,12 @@ pub spec fn Simple.is_simple(self) -> Bool {
 }
 
 // The whole part is divided out, and the other pieces are simple, but for any unsolved one. That
-// isn't 0, and has no linear or quadratic base.
+// isn't 0, and no linear or quadratic factor is left in its denominator.
 pub spec fn Decomposition.is_fully_split(self) -> Bool {
   is_rest_hard = if @unsolved is some(rest) {
-    rest.is_proper()
-      and not rest.top.top.coefficients.is_empty()
-      and every factor in rest.factors { factor.base.coefficients.size > 3 }
+    rest.is_proper() and not rest.top.top.coefficients.is_empty() and every factor in rest.factors {
+      factor.base.coefficients.size > 3 and has_no_simple_factor(factor.base)
+    }
   } else {
     true
   }
@@ -69,7 +70,9 @@ fn Decomposition.has_simple_pieces(self) -> Bool {
 
   if @unsolved is some(rest) {
     if rest.top.is_zero() or not rest.has_no_whole_part() { return false }
-    if rest.factors.any(factor => factor.base.degree() <= 2) { return false }
+    if not rest.factors.all(factor => factor.base.degree() > 2 and is_unsplittable(factor.base)) {
+      return false
+    }
   }
 
   @proper.has_no_whole_part() and @simple.all(simple => simple.is_irreducible())

@@ -68,4 +68,6 @@ test "the check refuses an unsolved piece that needn't be" {
   expect not may_stay_unsolved("x^3", "x^3 - 2")
   expect not may_stay_unsolved("0", "x^3 - 2")
   expect not may_stay_unsolved("1", "x^2 + 1")
+  expect not may_stay_unsolved("1", "x^3 - 8")
+  expect not may_stay_unsolved("1", "x^4 + 4")
 }

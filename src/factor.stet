@@ -1,7 +1,7 @@
 // Splits a polynomial into its linear and quadratic factors with rational coefficients.
 import big { Integer }
 import ./integers { one, zero }
-import ./modular_roots
+import ./modular_roots { Quadratic, recover }
 import ./poly { Poly }
 
 // The base is primitive, and has no repeated factor.
@@ -86,7 +86,7 @@ fn take_simple_factors(edit rest: Poly) -> List<Poly> {
   }
 
   for (a, b) in pairs {
-    quadratic = recover([a.mul(b).real, a.add(b).real.neg(), copy one], lead, found.modulus)
+    quadratic = Quadratic.with_roots(a, b).recover(lead, found.modulus)
     if divide_out(edit rest, quadratic) { factors.push(quadratic) }
   }
 
@@ -100,12 +100,6 @@ fn recovery_bound(poly: Poly) -> Integer {
   var total = zero
   for coefficient in poly.coefficients { total = total.add(coefficient.abs()) }
   total.mul_int(4)
-}
-
-// Returns the only factor over the integers that this monic, modular one could stand for.
-fn recover(monic: [Integer], lead: Integer, modulus: Integer) -> Poly {
-  half = modulus.shr(1)
-  Poly(monic.map(n => integers.modulo(n.mul(lead).add(half), modulus).sub(half))).primitive()
 }
 
 // Returns false, and leaves `rest` alone, if the candidate isn't a factor of it.

@@ -28,6 +28,8 @@ pub fn exact_quotient(n: Integer, factor: Integer) -> Integer {
 
 // Returns the remainder from 0 up to a positive `modulus`.
 pub fn modulo(n: Integer, modulus: Integer) -> Integer {
+  claim if modulus.value() > 0 { result.value() == n.value().floor_mod(modulus.value()) }
+
   n.div_rem_floor(modulus)?.remainder else panic("the modulus is positive")
 }
 

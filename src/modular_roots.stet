@@ -4,13 +4,47 @@
 // numbers. So they lead to all the linear and quadratic factors. Unlike the rational root test,
 // this never has to factor a coefficient, which could take forever.
 import big { Integer }
-import ./integers { zero }
+import ./integers { one, zero }
 import ./poly { Poly }
 
 pub data Complex { real: Integer, imaginary: Integer }
 
-// Only one root of each conjugate pair is listed.
-pub data Roots { modulus: Integer, roots: List<Complex> }
+// The modulus is prime^exponent. Only one root of each conjugate pair is listed.
+pub data Roots { prime: Int, exponent: Size, modulus: Integer, roots: List<Complex> }
+
+// This is x^2 + bx + c.
+pub data Quadratic { b: Integer, c: Integer }
+
+pub fn Quadratic.with_roots(first: Complex, second: Complex) -> Quadratic {
+  Quadratic { b: first.add(second).real.neg(), c: first.mul(second).real }
+}
+
+pub fn Quadratic.recover(self, lead: Integer, modulus: Integer) -> Poly {
+  recover([copy @c, copy @b, copy one], lead, modulus)
+}
+
+// Returns the only factor over the integers that this monic, modular one could stand for.
+pub fn recover(monic: [Integer], lead: Integer, modulus: Integer) -> Poly {
+  half = modulus.shr(1)
+  Poly(monic.map(n => integers.modulo(n.mul(lead).add(half), modulus).sub(half))).primitive()
+}
+
+// Lists every quadratic that divides the polynomial for this modulus.
+pub fn Roots.quadratics(self) -> List<Quadratic> {
+  var found = List<Quadratic>()
+  for at, root in @roots {
+    if not root.imaginary.is_zero() {
+      found.push(Quadratic.with_roots(root, root.conjugate()))
+      continue
+    }
+
+    for other in @roots[..at] {
+      if other.imaginary.is_zero() { found.push(Quadratic.with_roots(root, other)) }
+    }
+  }
+
+  found
+}
 
 // Returns the roots for a modulus above `bound`. The polynomial mustn't have a repeated factor.
 pub fn find(poly: Poly, bound: Integer) -> Roots {
@@ -74,7 +108,9 @@ fn small_value(coefficients: [Int], a: Int, b: Int, prime: Int) -> (Int, Int) {
   value
 }
 
-fn small_inverse(n: Int, prime: Int) -> Int? {
+pub fn small_inverse(n: Int, prime: Int) -> Int? {
+  claim if result is some(inverse) { prime > 0 and n * inverse % prime == 1 }
+
   for inverse in 1..prime {
     if n * inverse % prime == 1 { return inverse }
   }
@@ -85,9 +121,10 @@ fn small_inverse(n: Int, prime: Int) -> Int? {
 // Each round of Newton's method squares the modulus that the roots are right for (Hensel's lemma).
 fn lift(poly: Poly, take starts: List<Start>, prime: Int, bound: Integer) -> Roots {
   derivative = poly.derivative()
-  var modulus = Integer.from_int(prime)
+  var modulus = Integer.from_int(prime), exponent: Size = 1
   while modulus.compare(bound) <= 0 {
     modulus = modulus.mul(modulus)
+    exponent *= 2
     for edit start in starts {
       Start { root, inverse_slope } = start
       better = root.sub(value(poly, root, modulus).mul(inverse_slope)).modulo(modulus)
@@ -96,7 +133,7 @@ fn lift(poly: Poly, take starts: List<Start>, prime: Int, bound: Integer) -> Roo
     }
   }
 
-  Roots { modulus, roots: starts.map(start => start.root) }
+  Roots { prime, exponent, modulus, roots: starts.map(start => start.root) }
 }
 
 fn value(poly: Poly, at: Complex, modulus: Integer) -> Complex {

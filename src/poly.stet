@@ -9,6 +9,10 @@ pub type Poly { pub readonly coefficients: List<Integer> }
   // There are no leading zeros, so `==` compares polynomials, and the degree is the true one.
   claim if @coefficients.last() is some(last) { last.value() != 0 }
 
+pub spec fn item(coefficients: [Integer], at: Int) -> Int {
+  if 0 <= at < coefficients.size { coefficients[at].value() } else { 0 }
+}
+
 pub spec fn evaluate(coefficients: [Integer], x: Int) -> Int {
   last = coefficients.last() else return 0
   degree = coefficients.size - 1

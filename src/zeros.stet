@@ -9,12 +9,8 @@ part proofs/zeros
 import big { Integer }
 import ./integers { Whole, one, zero }
 import ./limit { Limit, is_between, is_in_order, order_is_transitive, split_point }
-import ./poly { Poly }
+import ./poly { Poly, item }
 import ./ratio { Ratio, Value }
-
-pub spec fn item(coefficients: [Integer], at: Int) -> Int {
-  if 0 <= at < coefficients.size { coefficients[at].value() } else { 0 }
-}
 
 // The value at top/bottom of the first `size` coefficients, times bottom^(size - 1).
 pub spec fn form(coefficients: [Integer], size: Int, top: Int, bottom: Int) -> Int {

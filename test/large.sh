@@ -12,6 +12,7 @@ expect_answer() {
 
 linear=$(seq 1 100 | sed 's/.*/(x-&)/' | tr -d '\n')
 quadratic=$(seq 1 50 | sed 's/.*/(x^2+&)/' | tr -d '\n')
+cubic=$(seq 28 63 | sed 's/.*/(x^3-&)/' | tr -d '\n')
 
 expect_answer 'ln|x - 100| + C' "1/($linear)"
 expect_answer 'blows up at x = 99 and x = 100.' "1/($linear)" --from 98.5 --to inf
@@ -19,6 +20,8 @@ expect_answer 'arctan(x/(5√2)) + C' "1/($quadratic)"
 expect_answer 'blows up at x ≈ 50.0000000000.' "1/($linear + 1)" --from 49.5 --to 50.5
 expect_answer '= 1/999' '1/x^1000' --from 1 --to inf
 expect_answer 'UNSOLVED' '1/(x^1000 + x + 1)' --from 0 --to 1
+expect_answer 'UNSOLVED' "1/($cubic)"
+expect_answer 'UNSOLVED' '1/(x^1000 + x - 3)'
 expect_answer '≈ 3.1415926536' '10^1000/(x^2 + 10^2000)' --from -inf --to inf
 
 # The terms of this answer are huge, and all but cancel.
