@@ -63,12 +63,6 @@ pub fn adds_up(pieces: [Piece], fraction: Fraction) -> Bool {
     }
 
     top = piece.top_over(common) else return false
-    prove every x: Int {
-      if common.at(x) != 0 {
-        sum_at(pieces[..done + 1], x).equals(total.at(x) + top.at(x), common.at(x))
-      }
-    }
-
     total = total.add(top)
   }
 

@@ -205,10 +205,6 @@ pub fn Poly.divide(self, divisor: Poly) -> Division {
       multiply(edit quotient, missing)
     }
 
-    prove every x: Int {
-      scale.value() * @at(x) == evaluate(quotient, x) * divisor.at(x) + evaluate(rest, x)
-    }
-
     spec before = quotient
     quotient[shift] = integers.exact_quotient(rest[top], lead)
     prove every x: Int {

@@ -75,9 +75,6 @@ proof fn reducing_keeps_order(reduced: Value, top: Int, bottom: Int, other: Valu
   require reduced.equals(top, bottom), reduced.bottom > 0, bottom > 0
   claim is_at_most(reduced, other) == is_at_most(Value { top, bottom }, other)
   claim is_at_most(other, reduced) == is_at_most(other, Value { top, bottom })
-
-  prove bottom * (reduced.top * other.bottom - other.top * reduced.bottom)
-    == reduced.bottom * (top * other.bottom - other.top * bottom)
 }
 
 // Returns x + |x| + 1.

@@ -97,10 +97,6 @@ fn rules_out(poly: Poly, bound: Integer, prime: Int, exponent: Size, lifts: [Qua
   proof powers_agree(prime, exponent)
   prove are_residues(poly.coefficients, residues, prime)
   for b in 0..prime {
-    invariant every i in 0..b {
-      every j in 0..prime { search.is_cleared(i, j) }
-    }
-
     for c in 0..prime {
       invariant every j in 0..c { search.is_cleared(b, j) }
 

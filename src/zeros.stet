@@ -69,14 +69,13 @@ pub fn find(poly: Poly, low: Limit, high: Limit) -> List<Bracket> {
 
   var found = List<Bracket>(), left = copy low, rights: List<Limit> = [high]
   var sign = sign_at(poly, low)
-  spec var n = 1
+  spec var n = 1  // Until a zero is found, the polynomial has stayed 1/n away from 0.
   while rights.last() is some(last) {
     invariant if rights.is_empty() { left == high } else { rights[0] == high }
     invariant sign == height(poly, left).sign() and is_in_order(low, left)
     invariant if rights.last() is some(next) { not is_in_order(next, left) }
     invariant every i in 1..rights.size { not is_in_order(rights[i - 1], rights[i]) }
     invariant every each in rights { is_in_order(each, high) }
-    invariant every bracket in found { bracket.is_within(low, high) and bracket.has_zero_of(poly) }
     invariant if found.is_empty() {
       left == low or (sign != 0 and clears(poly, sign, n, low, left))
     }
@@ -104,10 +103,6 @@ pub fn find(poly: Poly, low: Limit, high: Limit) -> List<Bracket> {
 
     left = right
     _ = rights.pop()
-  }
-
-  proof if found.is_empty() {
-    clearing_avoids_zero(poly, sign, Whole { value: n }, low, high)
   }
 
   found

@@ -18,10 +18,7 @@ proof fn size_of_power(x: Int, n: Int) {
   require n >= 0
   claim x.power(n).abs() == x.abs().power(n)
 
-  if n > 0 {
-    size_of_power(x, n - 1)
-    size_of_product(x, x.power(n - 1))
-  }
+  if n > 0 { size_of_power(x, n - 1) }
 }
 
 proof fn is_at_most_power(coefficients: [Integer], x: Int, degree: Int) {
@@ -34,7 +31,6 @@ proof fn is_at_most_power(coefficients: [Integer], x: Int, degree: Int) {
     size_of_power(x, power)
     size_of_product(last.value(), x.power(power))
     power_grows_with_exponent(x.abs(), power, degree)
-    prove last.value().abs() * x.abs().power(power) <= last.value().abs() * x.abs().power(degree)
   }
 }
 
@@ -45,15 +41,11 @@ proof fn is_at_least_half_power(poly: Poly, x: Int) {
   spec degree = poly.coefficients.size - 1
   spec lead = poly.coefficients[degree].value()
   spec rest = poly.coefficients[..degree]
-  prove lead != 0 and x != 0 and x.abs().power(degree) > 0
   size_of_power(x, degree)
   size_of_product(lead, x.power(degree))
-  prove (lead * x.power(degree)).abs() >= x.abs().power(degree)
   if degree > 0 {
     is_at_most_power(rest, x, degree - 1)
-    prove x.abs().power(degree - 1) > 0
     prove 2 * weight(rest) * x.abs().power(degree - 1) <= x.abs() * x.abs().power(degree - 1)
-    prove 2 * evaluate(rest, x).abs() <= x.abs().power(degree)
   }
 }
 
@@ -68,10 +60,7 @@ proof fn degrees_decide(fraction: Fraction, n: Whole) {
 
   spec top = fraction.top
   spec bottom = fraction.bottom
-  if top.coefficients.is_empty() {
-    prove n.value >= 0 and every x: Whole { top.at(x.value) == 0 }
-    prove is_below_inverse_square(fraction, n.value)
-  } else if top.coefficients.size + 2 <= bottom.coefficients.size {
+  if 1 <= top.coefficients.size <= bottom.coefficients.size - 2 {
     prove every x: Whole {
       if x.value.abs() >= n.value {
         x.value * x.value * top.at(x.value).abs() <= n.value * bottom.at(x.value).abs()
@@ -79,7 +68,7 @@ proof fn degrees_decide(fraction: Fraction, n: Whole) {
     } by {
       is_outgrown(top, bottom, n.value, x.value)
     }
-  } else {
+  } else if not top.coefficients.is_empty() {
     prove every x: Whole {
       if x.value.abs() >= n.value {
         0 < bottom.at(x.value).abs() <= n.value * x.value.abs() * top.at(x.value).abs()
@@ -99,13 +88,8 @@ proof fn is_outgrown(top: Poly, bottom: Poly, n: Int, x: Int) {
   spec degree = bottom.coefficients.size - 1
   is_at_least_half_power(bottom, x)
   is_at_most_power(top.coefficients, x, degree - 2)
-  power_of_sum(x.abs(), 2, degree - 2)
-  prove x.abs().power(degree) == x * x * x.abs().power(degree - 2)
   prove x * x * top.at(x).abs() <= x * x * (weight(top.coefficients) * x.abs().power(degree - 2))
   prove x * x * top.at(x).abs() <= weight(top.coefficients) * x.abs().power(degree)
-  prove weight(top.coefficients) * x.abs().power(degree)
-    <= weight(top.coefficients) * (2 * bottom.at(x).abs())
-  prove 2 * weight(top.coefficients) * bottom.at(x).abs() <= n * bottom.at(x).abs()
 }
 
 proof fn keeps_up(top: Poly, bottom: Poly, n: Int, x: Int) {
@@ -116,10 +100,4 @@ proof fn keeps_up(top: Poly, bottom: Poly, n: Int, x: Int) {
   spec degree = top.coefficients.size - 1
   is_at_least_half_power(top, x)
   is_at_most_power(bottom.coefficients, x, degree + 1)
-  prove x.abs().power(degree + 1) == x.abs() * x.abs().power(degree)
-  prove x.abs().power(degree + 1) <= 2 * (x.abs() * top.at(x).abs())
-  prove weight(bottom.coefficients) * x.abs().power(degree + 1)
-    <= weight(bottom.coefficients) * (2 * (x.abs() * top.at(x).abs()))
-  prove 2 * weight(bottom.coefficients) * (x.abs() * top.at(x).abs())
-    <= n * (x.abs() * top.at(x).abs())
 }

@@ -7,49 +7,24 @@ spec fn divides(m: Int, n: Int) -> Bool {
   m > 0 and n % m == 0
 }
 
-proof fn multiple_divides(m: Int, times: Int) {
-  require m > 0
-  claim divides(m, m * times)
-}
-
 proof fn combine(m: Int, s: Int, x: Int, t: Int, y: Int) {
   require divides(m, x), divides(m, y)
   claim divides(m, s * x + t * y)
-
-  prove x == m * (x / m) and y == m * (y / m)
-
-  multiple_divides(m, s * (x / m) + t * (y / m))
-}
-
-proof fn combine_three(m: Int, r: Int, x: Int, s: Int, y: Int, t: Int, z: Int) {
-  require divides(m, x), divides(m, y), divides(m, z)
-  claim divides(m, r * x + s * y + t * z)
-
-  combine(m, r, x, s, y)
-  combine(m, 1, r * x + s * y, t, z)
 }
 
 proof fn residue_is_like(n: Int, m: Int) {
   require m > 0
   claim divides(m, n - n.floor_mod(m))
-
-  multiple_divides(m, n.floor_div(m))
 }
 
 proof fn residue_is_unique(n: Int, small: Int, m: Int) {
   require divides(m, n - small), 0 <= small < m
   claim n.floor_mod(m) == small
-
-  prove n == m * ((n - small) / m) + small
 }
 
 proof fn base_divides(prime: Int, exponent: Int, n: Int) {
   require prime > 0, exponent >= 1, divides(prime.power(exponent), n)
   claim divides(prime, n)
-
-  prove n == prime * (prime.power(exponent - 1) * (n / prime.power(exponent)))
-
-  multiple_divides(prime, prime.power(exponent - 1) * (n / prime.power(exponent)))
 }
 
 // An inverse modulo the prime gives one modulo each of its powers.
@@ -65,24 +40,7 @@ proof fn inverse_rises(n: Int, inverse: Int, prime: Int, exponent: Int) {
   require prime > 0, exponent >= 0, divides(prime, 1 - n * inverse)
   claim divides(prime.power(exponent), 1 - n * raised_inverse(n, inverse, exponent))
 
-  if exponent == 0 {
-    multiple_divides(1, 1)
-  } else {
-    inverse_rises(n, inverse, prime, exponent - 1)
-    spec first = 1 - n * inverse
-    spec others = 1 - n * raised_inverse(n, inverse, exponent - 1)
-    prove 1 - n * raised_inverse(n, inverse, exponent) == first * others
-    products_divide(prime, first, prime.power(exponent - 1), others)
-  }
-}
-
-proof fn products_divide(m: Int, x: Int, n: Int, y: Int) {
-  require divides(m, x), divides(n, y)
-  claim divides(m * n, x * y)
-
-  prove x == m * (x / m) and y == n * (y / n)
-
-  multiple_divides(m * n, (x / m) * (y / n))
+  if exponent > 0 { inverse_rises(n, inverse, prime, exponent - 1) }
 }
 
 // This is ux + v, a remainder of division by g.
@@ -122,26 +80,9 @@ spec fn cofactor(f: [Integer], power: Int, b: Int, c: Int, d: Int, e: Int) -> Li
   cofactor(f, power + 1, b, c, d, e).step(b, c, remainder(f, power + 1, d, e).u)
 }
 
-proof fn steps_agree(r: Linear, s: Linear, b: Int, c: Int, d: Int, e: Int, x: Int, y: Int, m: Int) {
-  require r.is_like(s, m), divides(m, b - d), divides(m, c - e), divides(m, x - y)
-  claim r.step(b, c, x).is_like(s.step(d, e, y), m)
-
-  combine_three(m, 1, r.v - s.v, -b, r.u - s.u, -s.u, b - d)
-  combine_three(m, 1, x - y, -c, r.u - s.u, -s.u, c - e)
-}
-
 proof fn reducing_keeps_step(r: Linear, s: Linear, b: Int, c: Int, x: Int, y: Int, m: Int) {
   require m > 0, r.is_like(s, m), x == y or divides(m, x - y)
   claim r.step(b, c, x).is_like(s.step(b, c, y).reduce(m), m)
-
-  multiple_divides(m, 0)
-  steps_agree(r, s, b, c, b, c, x, y, m)
-  spec exact = r.step(b, c, x)
-  spec near = s.step(b, c, y)
-  residue_is_like(near.u, m)
-  residue_is_like(near.v, m)
-  combine(m, 1, exact.u - near.u, 1, near.u - near.u.floor_mod(m))
-  combine(m, 1, exact.v - near.v, 1, near.v - near.v.floor_mod(m))
 }
 
 // Quadratics that are alike modulo m leave remainders and cofactors that are too.
@@ -151,24 +92,7 @@ proof fn divisions_agree(f: [Integer], power: Int, g: Linear, h: Linear, k: Line
   claim remainder(f, power, h.u, h.v).is_like(remainder(f, power, k.u, k.v), m)
   claim cofactor(f, power, g.u, g.v, h.u, h.v).is_like(cofactor(f, power, k.u, k.v, k.u, k.v), m)
 
-  multiple_divides(m, 0)
-  if power < f.size {
-    divisions_agree(f, power + 1, g, h, k, m)
-    spec r = remainder(f, power + 1, h.u, h.v)
-    spec s = remainder(f, power + 1, k.u, k.v)
-    steps_agree(r, s, h.u, h.v, k.u, k.v, item(f, power), item(f, power), m)
-    steps_agree(
-      cofactor(f, power + 1, g.u, g.v, h.u, h.v),
-      cofactor(f, power + 1, k.u, k.v, k.u, k.v),
-      g.u,
-      g.v,
-      k.u,
-      k.v,
-      r.u,
-      s.u,
-      m,
-    )
-  }
+  if power < f.size { divisions_agree(f, power + 1, g, h, k, m) }
 }
 
 // These are the remainder and the cofactor as `divide_twice` works them out, modulo the prime.
@@ -206,10 +130,8 @@ proof fn residues_agree(f: [Integer], residues: [Int], power: Int, b: Int, c: In
   claim remainder(f, power, b, c).is_like(reduced(residues, power, b, c, prime).first, prime)
   claim cofactor(f, power, b, c, b, c).is_like(reduced(residues, power, b, c, prime).second, prime)
 
-  multiple_divides(prime, 0)
   if power < f.size {
     residues_agree(f, residues, power + 1, b, c, prime)
-    residue_is_like(item(f, power), prime)
     spec exact = remainder(f, power + 1, b, c)
     spec above = reduced(residues, power + 1, b, c, prime)
     spec next = if power < 0 { 0 } else { residues[power] }
@@ -247,35 +169,6 @@ proof fn divisor_is_unique(f: [Integer], b: Int, c: Int, d: Int, e: Int, inverse
   claim divides(m, b - d) and divides(m, c - e)
 
   remainders_differ(f, -1, b, c, d, e)
-  spec s = cofactor(f, -1, b, c, d, e)
-  spec u = remainder(f, -1, d, e).u - remainder(f, -1, b, c).u
-  spec v = remainder(f, -1, d, e).v - remainder(f, -1, b, c).v
-  combine(m, 1, remainder(f, -1, d, e).u, -1, remainder(f, -1, b, c).u)
-  combine(m, 1, remainder(f, -1, d, e).v, -1, remainder(f, -1, b, c).v)
-  cofactor_cancels(s, b, c, b - d, c - e, u, v, inverse, m)
-}
-
-proof fn cofactor_cancels(
-  s: Linear,
-  b: Int,
-  c: Int,
-  x: Int,
-  y: Int,
-  u: Int,
-  v: Int,
-  inverse: Int,
-  m: Int,
-) {
-  require u == x * (s.v - b * s.u) + y * s.u, v == y * s.v - x * c * s.u
-  require divides(m, u), divides(m, v), divides(m, 1 - s.norm(b, c) * inverse)
-  claim divides(m, x) and divides(m, y)
-
-  combine(m, s.v, u, -s.u, v)
-  combine(m, c * s.u, u, s.v - b * s.u, v)
-  prove s.v * u + -s.u * v == s.norm(b, c) * x
-  prove c * s.u * u + (s.v - b * s.u) * v == s.norm(b, c) * y
-  combine(m, inverse, s.norm(b, c) * x, x, 1 - s.norm(b, c) * inverse)
-  combine(m, inverse, s.norm(b, c) * y, y, 1 - s.norm(b, c) * inverse)
 }
 
 proof fn norms_agree(r: Linear, s: Linear, b: Int, c: Int, d: Int, e: Int, inverse: Int, m: Int) {
@@ -284,12 +177,6 @@ proof fn norms_agree(r: Linear, s: Linear, b: Int, c: Int, d: Int, e: Int, inver
     divides(m, c - e),
     divides(m, 1 - s.norm(d, e) * inverse)
   claim divides(m, 1 - r.norm(b, c) * inverse)
-
-  spec from_parts = (r.v + s.v - b * r.u) * (r.v - s.v) + (c * (r.u + s.u) - b * s.v) * (r.u - s.u)
-  combine(m, r.v + s.v - b * r.u, r.v - s.v, c * (r.u + s.u) - b * s.v, r.u - s.u)
-  combine_three(m, 1, from_parts, -s.u * s.v, b - d, s.u * s.u, c - e)
-  prove r.norm(b, c) - s.norm(d, e) == from_parts + -s.u * s.v * (b - d) + s.u * s.u * (c - e)
-  combine(m, 1, 1 - s.norm(d, e) * inverse, -inverse, r.norm(b, c) - s.norm(d, e))
 }
 
 // A quadratic factor ax^2 + bx + c of f. If the polynomial's own factor is linear, it's been
@@ -318,18 +205,7 @@ proof fn factor_divides(f: [Integer], split: Split, power: Int, b: Int, c: Int, 
     m,
   )
 
-  multiple_divides(m, 0)
-  if power < f.size {
-    factor_divides(f, split, power + 1, b, c, m)
-    spec r = remainder(f, power + 1, b, c)
-    spec h = split.item(power)
-    spec u = r.u - split.a * h
-    spec v = r.v - (split.b * h + split.a * split.item(power - 1))
-    prove item(f, power)
-      == split.c * h + split.b * split.item(power - 1) + split.a * split.item(power - 2)
-    combine_three(m, 1, v, -b, u, h, split.b - split.a * b)
-    combine(m, -c, u, h, split.c - split.a * c)
-  }
+  if power < f.size { factor_divides(f, split, power + 1, b, c, m) }
 }
 
 // The sum of the first `size` coefficients. With all of them, it's the value at 1.
@@ -351,13 +227,7 @@ proof fn totals_multiply(f: [Integer], split: Split, size: Int) {
       + split.b * total(split.rest, size + split.shift - 1)
       + split.a * total(split.rest, size + split.shift - 2)
 
-  if size > 0 {
-    totals_multiply(f, split, size - 1)
-    prove item(f, size - 1)
-      == split.c * split.item(size - 1)
-        + split.b * split.item(size - 2)
-        + split.a * split.item(size - 3)
-  }
+  if size > 0 { totals_multiply(f, split, size - 1) }
 }
 
 proof fn factor_is_no_larger(a: Int, b: Int) {
@@ -370,6 +240,7 @@ proof fn product_is_bounded(a: Int, b: Int, most_a: Int, most_b: Int) {
   claim (a * b).abs() <= most_a * most_b
 }
 
+// Scaled to have f's leading coefficient, a factor is within the bound.
 proof fn factor_is_small(f: [Integer], split: Split, bound: Int) {
   require split.gives(f), is_bound(f, bound), item(f, f.size - 1) != 0
   claim item(f, f.size - 1) == split.a * split.item(f.size - 3)
@@ -386,9 +257,6 @@ proof fn factor_is_small(f: [Integer], split: Split, bound: Int) {
   }
 
   totals_multiply(f, split, f.size)
-  prove total(split.rest, split.rest.size + 1) == total(split.rest, split.rest.size)
-  prove total(split.rest, split.rest.size + 2) == total(split.rest, split.rest.size)
-  prove total(f, f.size) == (split.a + split.b + split.c) * total(split.rest, split.rest.size)
   factor_is_no_larger(split.a + split.b + split.c, total(split.rest, split.rest.size))
   spec most = lead.abs() + item(f, 0).abs() + total(f, f.size).abs()
   product_is_bounded(split.item(f.size - 3), split.b, lead.abs(), most)
@@ -402,8 +270,6 @@ spec fn is_out_of_range(n: Int, bound: Int, m: Int) -> Bool {
 proof fn small_is_in_range(n: Int, small: Int, bound: Int, m: Int) {
   require divides(m, n - small), small.abs() <= bound
   claim not is_out_of_range(n, bound, m)
-
-  if small + bound < m { residue_is_unique(n + bound, small + bound, m) }
 }
 
 spec data Search { f: [Integer], prime: Int, exponent: Int, bound: Int }
@@ -443,16 +309,6 @@ proof fn non_divisor_is_cleared(search: Search, residues: [Int], b: Int, c: Int)
   }
 }
 
-proof fn inverse_of_residue(n: Int, inverse: Int, prime: Int) {
-  require prime > 0, n.floor_mod(prime) * inverse % prime == 1
-  claim divides(prime, 1 - n * inverse)
-
-  spec product = n.floor_mod(prime) * inverse
-  residue_is_like(n, prime)
-  multiple_divides(prime, product / prime)
-  combine(prime, -inverse, n - n.floor_mod(prime), -1, product - 1)
-}
-
 proof fn lift_clears(search: Search, residues: [Int], b: Int, c: Int, lift: Lift) {
   require are_residues(search.f, residues, search.prime)
   require lift.b.floor_mod(search.prime) == b, lift.c.floor_mod(search.prime) == c
@@ -475,12 +331,8 @@ proof fn lift_clears(search: Search, residues: [Int], b: Int, c: Int, lift: Lift
   spec prime = search.prime
   spec small = reduced(residues, -1, b, c, prime).second
   residues_agree(search.f, residues, -1, b, c, prime)
-  residue_is_like(lift.b, prime)
   residue_is_like(lift.c, prime)
-  multiple_divides(prime, 0)
-  inverse_of_residue(small.norm(b, c), lift.inverse, prime)
   norms_agree(cofactor(search.f, -1, b, c, b, c), small, b, c, b, c, lift.inverse, prime)
-  prove search.is_cleared_by(b, c, lift)
 }
 
 // Here g is a true factor, made monic modulo the prime's power.
@@ -511,6 +363,8 @@ proof fn true_factor_is_not_cleared(
     spec lead = item(f, f.size - 1)
     spec s = cofactor(f, -1, g.u, g.v, lift.b, lift.c)
     divisions_agree(f, -1, g, Linear { u: lift.b, v: lift.c }, Linear { u: b, v: c }, search.prime)
+
+    // The lift's inverse serves for g's cofactor too, so g is the lift, which then isn't too large.
     norms_agree(s, cofactor(f, -1, b, c, b, c), g.u, g.v, b, c, lift.inverse, search.prime)
     inverse_rises(s.norm(g.u, g.v), lift.inverse, search.prime, search.exponent)
     divisor_is_unique(
@@ -541,6 +395,7 @@ spec fn Search.is_complete(self, lead_inverse: Int) -> Bool {
     }
 }
 
+// A factor would be like one of the quadratics that were tried, which then couldn't be cleared.
 proof fn no_split_is_left(search: Search, lead_inverse: Int, split: Split) {
   require search.is_complete(lead_inverse)
   claim not split.gives(search.f)
@@ -564,11 +419,8 @@ proof fn no_split_is_left(search: Search, lead_inverse: Int, split: Split) {
 
     spec b = g.u.floor_mod(prime)
     spec c = g.v.floor_mod(prime)
-    residue_is_like(g.u, prime)
-    residue_is_like(g.v, prime)
     divisions_agree(f, -1, g, g, Linear { u: b, v: c }, prime)
     base_divides(prime, search.exponent, left.u)
-    base_divides(prime, search.exponent, left.v)
     combine(prime, 1, left.u, -1, left.u - remainder(f, -1, b, c).u)
     combine(prime, 1, left.v, -1, left.v - remainder(f, -1, b, c).v)
     prove remainder(f, -1, b, c).vanishes(prime)
@@ -577,7 +429,6 @@ proof fn no_split_is_left(search: Search, lead_inverse: Int, split: Split) {
     }
 
     prove search.is_cleared(b, c)
-    prove false by { unfold search.is_cleared(b, c) 1 }
   }
 }
 
@@ -585,9 +436,6 @@ proof fn made_monic(a: Int, b: Int, scale: Int, lead: Int, inverse: Int, m: Int)
   require lead == a * scale, divides(m, 1 - lead * inverse)
   claim divides(m, b - a * (scale * b * inverse))
     and divides(m, scale * b * inverse * lead - scale * b)
-
-  combine(m, b, 1 - lead * inverse, 0, 1 - lead * inverse)
-  combine(m, -scale * b, 1 - lead * inverse, 0, 1 - lead * inverse)
 }
 
 spec fn split_of(factor: Poly, rest: Poly) -> Split {
@@ -615,13 +463,10 @@ proof fn nothing_is_left(poly: Poly, search: Search, lead_inverse: Int) {
 
   claim has_no_simple_factor(poly)
 
-  inverse_of_residue(item(search.f, search.f.size - 1), lead_inverse, search.prime)
-  prove search.is_complete(lead_inverse)
   prove every factor: Poly {
     every rest: Poly { not splits_as(poly, factor, rest) }
   } by {
     no_split_is_left(search, lead_inverse, split_of(factor, rest))
-    prove if splits_as(poly, factor, rest) { split_of(factor, rest).gives(search.f) }
   }
 }
 

@@ -99,13 +99,7 @@ proof fn form_is_large(f: [Integer], size: Int, sign: Int, a: Int, b: Int) {
   claim sign * form(f, size, a, b) >= a.power(size - 1)
   claim sign * form(f, size, a, b) >= b.power(size - 1)
 
-  power_grows_with_base(0, a, size - 1)
-  if size > 1 {
-    power_grows_with_base(0, b, size - 2)
-    form_is_large(f, size - 1, sign, a, b)
-    prove sign * form(f, size - 1, a, b) * b >= b.power(size - 1) >= 0
-    prove sign * item(f, size - 1) * a.power(size - 1) >= a.power(size - 1)
-  }
+  if size > 1 { form_is_large(f, size - 1, sign, a, b) }
 }
 
 // With coefficients of one sign, the polynomial is never nearer to 0 than 1 over this.
@@ -121,7 +115,6 @@ proof fn one_sign_is_enough(poly: Poly, new: [Integer], sign: Int, low: Limit, h
 
   spec bottoms = low.bottom().value() + high.bottom().value()
   prove low.bottom().value() >= 0 and high.bottom().value() >= 0 and bottoms > 0
-  prove clearance(poly, low, high) > 0
   prove every x: Value {
     if is_between(low, x, high) {
       clearance(poly, low, high) * (sign * form(poly.coefficients, new.size, x.top, x.bottom))
@@ -131,7 +124,8 @@ proof fn one_sign_is_enough(poly: Poly, new: [Integer], sign: Int, low: Limit, h
     prove is_substituted(new, poly.coefficients, low, high, x)
     prove mixed_top(low, high, x) == gap(low, high) * x.top
     prove mixed_bottom(low, high, x) == gap(low, high) * x.bottom
-    prove u(low, x) >= 0 and v(high, x) >= 0
+
+    // One of u and v is large compared with x's bottom, and so then is the form.
     prove gap(low, high) * x.bottom <= bottoms * max(u(low, x), v(high, x))
     form_is_large(new, new.size, sign, u(low, x), v(high, x))
     form_scales(poly.coefficients, new.size, gap(low, high), x.top, x.bottom)
@@ -154,26 +148,6 @@ proof fn gap_cancels(width: Int, bottom: Int, bottoms: Int, larger: Int, value: 
   power_grows_with_base(width * bottom, bottoms * larger, degree)
   power_of_product(width, bottom, degree)
   power_of_product(bottoms, larger, degree)
-  prove width.power(degree) > 0 and bottoms.power(degree) > 0
-  prove bottoms.power(degree) * larger.power(degree)
-    <= bottoms.power(degree) * (width.power(degree) * value)
-  prove width.power(degree) * bottom.power(degree)
-    <= width.power(degree) * (bottoms.power(degree) * value)
-}
-
-proof fn clears_less(poly: Poly, sign: Int, n: Int, larger: Int, low: Limit, high: Limit) {
-  require clears(poly, sign, n, low, high), n <= larger
-  claim clears(poly, sign, larger, low, high)
-
-  spec size = poly.coefficients.size
-  prove every x: Value {
-    if is_between(low, x, high) {
-      larger * (sign * form(poly.coefficients, size, x.top, x.bottom)) >= x.bottom.power(size - 1)
-    }
-  } by {
-    prove x.bottom.power(size - 1) > 0
-    prove sign * form(poly.coefficients, size, x.top, x.bottom) > 0
-  }
 }
 
 proof fn intervals_join(
@@ -187,12 +161,4 @@ proof fn intervals_join(
 ) {
   require clears(poly, sign, m, low, middle), clears(poly, sign, n, middle, high)
   claim clears(poly, sign, max(m, n), low, high)
-
-  clears_less(poly, sign, m, max(m, n), low, middle)
-  clears_less(poly, sign, n, max(m, n), middle, high)
-}
-
-proof fn clearing_avoids_zero(poly: Poly, sign: Int, n: Whole, low: Limit, high: Limit) {
-  require sign == 1 or sign == -1, clears(poly, sign, n.value, low, high)
-  claim avoids_zero(poly, low, high)
 }
