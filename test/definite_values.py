@@ -9,58 +9,12 @@ import random
 import re
 from collections import Counter
 from decimal import Decimal
-from fractions import Fraction
 
+from polynomials import divide, gcd, multiply, written, zero_counter
 from program import function, number, run
 
 INFINITY = Decimal("inf")
 checked = Counter()
-
-
-# A polynomial is a list of coefficients, with the leading one first.
-def multiply(p, q):
-    return [sum(a * q[k - i] for i, a in enumerate(p) if 0 <= k - i < len(q)) for k in range(len(p) + len(q) - 1)]
-
-
-def divide(p, q):
-    quotient = []
-    while len(p) >= len(q):
-        quotient.append(Fraction(p[0]) / q[0])
-        p = [a - quotient[-1] * b for a, b in zip(p, q + [0] * len(p))][1:]
-    while p and p[0] == 0:
-        p = p[1:]
-    return quotient, p
-
-
-def gcd(p, q):
-    return gcd(q, divide(p, q)[1]) if q else p
-
-
-def derivative(p):
-    return [a * (len(p) - 1 - i) for i, a in enumerate(p[:-1])]
-
-
-def sign_at(p, x):
-    if x.is_infinite():
-        value = p[0] * (1 if x > 0 else -1) ** (len(p) - 1)
-    else:
-        value = sum(a * Fraction(x) ** i for i, a in enumerate(reversed(p)))
-    return (value > 0) - (value < 0)
-
-
-def zero_counter(p):
-    """Returns a function that counts p's distinct zeros from one limit to another, ends included."""
-    chain = [divide(p, gcd(p, derivative(p)))[0]]
-    following = derivative(chain[0])
-    while following:
-        chain.append(following)
-        following = [-a for a in divide(chain[-2], chain[-1])[1]]
-
-    def changes(x):
-        signs = [sign for each in chain if (sign := sign_at(each, x))]
-        return sum(a != b for a, b in zip(signs, signs[1:]))
-
-    return lambda low, high: changes(low) - changes(high) + (sign_at(chain[0], low) == 0)
 
 
 def gauss_points(n):
@@ -149,10 +103,6 @@ def draw_base():
         a, b = rng.randint(1, 5), rng.randint(-20, 20)
         return [a, b, b * b // (4 * a) + rng.randint(1, 9)]
     return draw_poly(rng.choice([1, 1, 2, 2, 2, 3, 4]))
-
-
-def written(p):
-    return "(" + "".join(f"{a:+}x^{len(p) - 1 - i}" for i, a in enumerate(p)) + ")"
 
 
 def draw_limit():
