@@ -84,6 +84,21 @@ test "an integral across a pole is reported as divergent, and gets no value" wit
   })
 }
 
+test "a pole's last decimal place is right, even close to halfway" with scenarios {
+  with_tool(() => {
+    // These cube roots are 66.4622432511500002 and 70.0545153560499999.
+    expect answer("1/(x^3-293579) --from 0 --to inf").ends_with(" x ≈ 66.4622432512.")
+    expect answer("1/(x^3-343802) --from 0 --to inf").ends_with(" x ≈ 70.0545153560.")
+  })
+}
+
+test "poles are listed from left to right, however close they are" with scenarios {
+  with_tool(() => {
+    expect answer("1/((x-10^-20)(x-2*10^-20)) --from -1 --to 1")
+      .ends_with(" at x = 1/100000000000000000000 and x = 1/50000000000000000000.")
+  })
+}
+
 test "a hole is pointed out, and doesn't stop the integral" with scenarios {
   with_tool(() => {
     output = run_command("(x^2-1)/(x-1) --from 0 --to 2").stdout
