@@ -34,6 +34,18 @@ pub fn Limits.are_finite(self) -> Bool {
 // A zero of one factor of the denominator.
 pub data Zero { base: Poly, bracket: Bracket }
 
+// No two factors share a zero, so the brackets of different zeros always come apart.
+pub fn Zero.is_before(self, other: Zero) -> Bool {
+  if self == other { return false }
+  var mine = copy @bracket, theirs = copy other.bracket
+  while mine.low.is_before(theirs.high) and theirs.low.is_before(mine.high) {
+    mine.narrow(@base)
+    theirs.narrow(other.base)
+  }
+
+  mine.low.is_before(theirs.low)
+}
+
 pub type Outcome =
   | no_length
   | diverges_at(poles: List<Zero>)

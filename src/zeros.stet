@@ -10,7 +10,7 @@ import big { Integer }
 import ./integers { Whole, one, zero }
 import ./limit { Limit, is_between, is_in_order, order_is_transitive, split_point }
 import ./poly { Poly, item }
-import ./ratio { Ratio, Value }
+import ./ratio { Value }
 
 // The value at top/bottom of the first `size` coefficients, times bottom^(size - 1).
 pub spec fn form(coefficients: [Integer], size: Int, top: Int, bottom: Int) -> Int {
@@ -125,22 +125,13 @@ pub fn sign_at(poly: Poly, limit: Limit) -> Int {
   total.sign()
 }
 
-// Returns a number within `tolerance` of the bracket's zero.
-pub fn Bracket.narrow(self, poly: Poly, tolerance: Ratio) -> Ratio {
-  var low = copy @low, high = copy @high
-  sign = sign_at(poly, low)
-  loop {
-    middle = split_point(low, high)
-    if low is :finite(a) and high is :finite(b) and b.sub(a).sub(tolerance).sign() < 0 {
-      return middle
-    }
+// Splits the bracket in two, and keeps the part that holds the zero.
+pub fn Bracket.narrow(edit self, poly: Poly) {
+  claim if (old @low).is_before(old @high) { @is_within(old @low, old @high) }
+  claim if (old self).has_zero_of(poly) { @has_zero_of(poly) }
 
-    if poly.value_at(middle).sign() * sign > 0 {
-      low = :finite(middle)
-    } else {
-      high = :finite(middle)
-    }
-  }
+  middle = Limit.finite(split_point(@low, @high))
+  if sign_at(poly, @low) * sign_at(poly, middle) > 0 { @low = middle } else { @high = middle }
 }
 
 // The substitution covers an interval that has some length and at least one finite end.

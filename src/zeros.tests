@@ -1,9 +1,23 @@
+import ./ratio { Ratio }
 import ./samples { Base, fraction_of }
+
+fn close_to_zero(take bracket: Bracket, poly: Poly) -> Ratio {
+  tolerance = Ratio.of(1, 1_000_000_000_000)
+  loop {
+    if bracket.low is :finite(a)
+        and bracket.high is :finite(b)
+        and b.sub(a).sub(tolerance).sign() < 0 {
+      return a.midpoint(b)
+    }
+
+    bracket.narrow(poly)
+  }
+}
 
 fn roots(text: Str, low: Limit = :minus_infinity, high: Limit = :infinity) -> List<F64> {
   poly = fraction_of(text).top
   find(poly, low, high).map(bracket => {
-    root = bracket.narrow(poly, Ratio.of(1, 1_000_000_000_000))
+    root = close_to_zero(bracket, poly)
     root.top.divide_to_float(root.bottom) else panic("the root fits a float")
   })
 }

@@ -48,13 +48,10 @@ fn Working.check_infinity(edit self, fraction: Fraction, converges: Bool) {
 
 // Names the zeros from left to right, as in "x = -√2, x = 0 and x ≈ 1.2599210499".
 fn places(points: [Zero], x: Str) -> Text {
-  var located = points.map(point => (point.bracket.narrow(point.base, tolerance), place(point, x)))
-  located.sort_with((a, b) => a.0.sub(b.0).sign() < 0)
-  listed(located.map(each => each.1))
+  var in_order = copy points
+  in_order.sort_with((a, b) => a.is_before(b))
+  listed(in_order.map(point => place(point, x)))
 }
-
-// This is well below the last decimal place that's shown.
-const tolerance = Ratio.of(1, 1_000_000_000_000_000)
 
 fn place(point: Zero, x: Str) -> Text {
   Zero { base, bracket } = point
@@ -62,7 +59,21 @@ fn place(point: Zero, x: Str) -> Text {
     1 => "{x} = {base.root()}"
     // A base rises through its larger root, since its leading coefficient is positive.
     2 => "{x} = {notation.quadratic_root(base, is_larger: zeros.sign_at(base, bracket.low) < 0)}"
-    else => "{x} ≈ {decimal.of_ratio(bracket.narrow(base, tolerance))}"
+    else => "{x} ≈ {rounded(point)}"
+  }
+}
+
+// The zero has to be irrational. Then it isn't halfway between two decimals, so both ends of its
+// bracket come to round alike.
+fn rounded(point: Zero) -> Text {
+  var bracket = copy point.bracket
+  loop {
+    if bracket.low is :finite(low) and bracket.high is :finite(high) {
+      digits = decimal.of_ratio(low)
+      if digits == decimal.of_ratio(high) { return digits }
+    }
+
+    bracket.narrow(point.base)
   }
 }
 
