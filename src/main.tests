@@ -107,6 +107,14 @@ test "a hole is pointed out, and doesn't stop the integral" with scenarios {
   })
 }
 
+test "the antiderivative isn't called F if F was an unknown" with scenarios {
+  with_tool(() => {
+    output = run_command("1/(x^6-1) --from 2 --to 3").stdout
+    expect output.contains(", F = -1/3.\n")
+    expect not output.contains("F(3)") and output.contains("\n   I(3) - I(2) = ")
+  })
+}
+
 test "limits may be decimals, fractions or infinite, and in either order" with scenarios {
   with_tool(() => {
     expect answer("x --from -1/2 --to -.25").ends_with(" dx = -3/32 ≈ -0.0937500000")
