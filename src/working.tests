@@ -85,3 +85,24 @@ test "a denominator that can't be split stays visibly unsolved" {
 
     """
 }
+
+// Lists the capital letters that aren't part of a word.
+fn capitals(text: Str) -> List<Text> {
+  text.split_in(not_in_a_name)
+    .filter(word => word.size == 1 and word[0] is 'A'..='Z')
+    .map(word => "{word}")
+}
+
+const not_in_a_name = ascii_set_where(c => c is not 'A'..='Z' | 'a'..='z' | '_')
+
+test "a letter that was an unknown never stands for anything else" {
+  count = each(2..=25)
+  fraction = fraction_of("1/(x^{count - 1}(x + 1))")
+  limits = Limits { from: :finite(Ratio.of(1)), to: :infinity }
+  for working in [indefinite(fraction, "x"), definite(fraction, "x", limits)] {
+    (solving, integrating) = working.cut_text("Integrate each piece")
+    later = capitals(integrating else "")
+    expect later.size > 0
+    expect capitals(solving).filter(letter => later.has(letter)) == []
+  }
+}
