@@ -31,8 +31,8 @@
 - The first line shows the fraction as it was read, multiplied out. A hole that vanishes in
   rearranging it, as in `1/(1/x)`, isn't mentioned.
 - Factors have integer coefficients, as in `2x - 1`, with a positive leading one.
-- The constant of integration is C, or K if C was one of the unknowns. With more than 20 unknowns,
-  they're named A_1, A_2 and so on.
+- The constant of integration is C, or K if C was one of the unknowns. Likewise, the antiderivative
+  is F(x) or I(x). With more than 20 unknowns, they're named A_1, A_2 and so on.
 - A square root is simplified by taking out the squares of primes below 10,000, and what's left if
   that's a square. It's exact either way.
 - Inverse tangents of the standard angles become multiples of π. Others aren't combined.

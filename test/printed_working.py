@@ -51,7 +51,7 @@ def check_equations(output):
         elif match := re.fullmatch(r"(?:So |By [^,]*, )?∫ (?!from)(.*?) dx = (.*?)(?: \+ [CK])?", line):
             for x in POINTS:
                 expect_close("integral", function(match[1])(x), derivative(match[2])(x))
-        elif " = " in line and not re.search(r"∫|F\(|zero|These give", line):
+        elif " = " in line and not re.search(r"∫|zero|These give", line):
             left, right = (function(side, unknowns) for side in line.split(": ")[-1].split(" = "))
             for x in POINTS:
                 expect_close("identity", left(x), right(x))
@@ -72,8 +72,8 @@ def check_definite(output, given, roots, start, end):
     if approximate:
         assert Decimal(approximate) == round(value, 10)
         checked["decimal"] += 1
-    if printed := re.search(r"F\(x\) = (.*)", output):
-        for at, value in re.findall(r"^ *F\(([-\d/]+)\) = (.*)", output, re.M):
+    if printed := re.search(r"[FI]\(x\) = (.*)", output):
+        for at, value in re.findall(r"^ *[FI]\(([-\d/]+)\) = (.*)", output, re.M):
             expect_close("limit", function(printed[1])(number(at)), number(value))
 
 
@@ -81,8 +81,8 @@ def check_infinite(output, given, has_pole):
     far = Decimal(10) ** 40
     dies_away = abs(given(far) * far) < 1e-20
     assert ("DIVERGES" in output) == (has_pole or not dies_away)
-    for sign, value in re.findall(r"F\((-?)∞\) = (.*), taking", output):
-        antiderivative = function(re.search(r"F\(x\) = (.*)", output)[1])
+    for sign, value in re.findall(r"[FI]\((-?)∞\) = (.*), taking", output):
+        antiderivative = function(re.search(r"[FI]\(x\) = (.*)", output)[1])
         expect_close("infinity", antiderivative(-far if sign else far), number(value))
 
 

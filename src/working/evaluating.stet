@@ -89,13 +89,14 @@ fn Working.evaluate(edit self, found: Convergent, limits: Limits) {
       "Evaluate the solved part at the limits"
     }
   )
-  @line("F({@notation.variable}) = {antiderivative}")
-  @line(@value_at(limits.to, evaluation.at_to))
-  @line(@value_at(limits.from, evaluation.at_from))
-  @line("F({limits.to}) - F({limits.from}) = {exact_value(evaluation.difference)}")
+  name = if @letters.has("F") { "I" } else { "F" }
+  @line("{name}({@notation.variable}) = {antiderivative}")
+  @line(@value_at(name, limits.to, evaluation.at_to))
+  @line(@value_at(name, limits.from, evaluation.at_from))
+  @line("{name}({limits.to}) - {name}({limits.from}) = {exact_value(evaluation.difference)}")
 }
 
-fn Working.value_at(self, limit: Limit, value: Exact) -> Text {
+fn Working.value_at(self, name: Str, limit: Limit, value: Exact) -> Text {
   note = if limit.is_finite() { "" } else { ", taking the limit as {@notation.variable} → {limit}" }
-  "F({limit}) = {exact_value(value)}{note}"
+  "{name}({limit}) = {exact_value(value)}{note}"
 }

@@ -89,7 +89,7 @@ fn unknown_count(piece: Piece) -> Int {
   piece.factors.sum(factor => factor.base.degree() * factor.power)
 }
 
-// K isn't among the letters, so that it's free for the constant of integration.
+// I and K aren't among the letters, so they're free for the antiderivative and its constant.
 fn unknown_names(count: Int) -> List<Text> {
   letters = "ABCDEFGHJLMNPQRSTUVW".char_list()
   List.filled_by(count, at => if count <= letters.size { "{letters[at]}" } else { "A_{at + 1}" })
