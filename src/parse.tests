@@ -38,6 +38,10 @@ test "text that could mean two things is refused" {
   expect refusal("1e-3") == "2: only a ratio of polynomials is accepted, so e can't be used"
 }
 
+test "a doubled times sign isn't a power" {
+  expect refusal("x××2") == "3: expected a number, a lowercase letter or (, but found ×"
+}
+
 test "what isn't a ratio of polynomials is refused" {
   expect refusal("") == "1: expected a number, a lowercase letter or (, but the text ended"
   expect refusal("(x + 1]") == "7: expected an operator or ), but found ]"
