@@ -42,6 +42,13 @@ test "a doubled times sign isn't a power" {
   expect refusal("x××2") == "3: expected a number, a lowercase letter or (, but found ×"
 }
 
+test "only a sign can follow an operator, however each is spelled" {
+  first = each("+", "-", "−", "*", "·", "×", "/", "^", "**")
+  second = each("+", "-", "−", "*", "·", "×", "/", "^", "**")
+  text = "x{first}{each("", " ")}{second}2"
+  expect (refusal(text) == "accepted") == (second is "+" | "-" | "−" or text == "x**2")
+}
+
 test "what isn't a ratio of polynomials is refused" {
   expect refusal("") == "1: expected a number, a lowercase letter or (, but the text ended"
   expect refusal("(x + 1]") == "7: expected an operator or ), but found ]"
