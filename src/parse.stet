@@ -17,8 +17,8 @@ type Parser { input: scan.Scanner, variable: Text? = none }
 const digits = ascii_set("0123456789")
 
 pub fn formula(text: Str) -> Formula {
-  // Text that's pasted from a document has these, and each stays one character.
-  plain = text.replace("−", "-").replace("·", "*").replace("×", "*")
+  // Text that's pasted from a document has this minus. It stays one character, for the columns.
+  plain = text.replace("−", "-")
   var parser = Parser { input: scan.new(plain) }
   fraction = parser.sum() catch TooDeep(_) { fail parser.mistake("this is nested too deeply") }
   if parser.input.skip_to_token() is not none { fail parser.unexpected("an operator") }
@@ -37,7 +37,7 @@ fn Parser.product(edit self) -> Fraction {
   var total = @signed_power(), follows_division = false
   loop {
     next = @input.skip_to_token() else return total
-    if @input.eat("*") {
+    if @input.eat("*") or @input.eat("·") or @input.eat("×") {
       total = total.mul(@signed_power())
       follows_division = false
     } else if @input.eat("/") {
