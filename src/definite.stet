@@ -116,11 +116,14 @@ pub fn examine(given: Fraction, limits: Limits) -> Outcome {
   claim if result is :diverges_at_infinity(_) { not limits.are_finite() and has_thick_tails(given) }
 
   // A value comes from an antiderivative that passed its check, and was worked out in two ways.
-  // It's only left out if a piece is unsolved and a limit is infinite.
+  // It's only left out if an unsolved piece, on its own, would diverge at an infinite limit.
   claim if result is :converges(found) {
     is_sum_of(given, found.integral.derivative()) and match found.evaluation {
       some(evaluation) => evaluation.is_confirmed(found.integral, limits)
-      none => found.integral.parts.unsolved is not none and not limits.are_finite()
+        and evaluation.approximation == decimal.approximate(evaluation.difference)
+      none => not limits.are_finite()
+        and found.integral.parts.unsolved is some(piece)
+        and has_thick_tails(piece.fraction())
     }
   }
 
@@ -184,6 +187,7 @@ fn zeros_of(factors: [Factor], limits: Limits) -> List<Zero> {
 
 fn evaluate(integral: Integral, limits: Limits) -> Evaluation {
   claim result.is_confirmed(integral, limits)
+  claim result.approximation == decimal.approximate(result.difference)
 
   at_from = value_at(integral.solved, limits.from)
   at_to = value_at(integral.solved, limits.to)

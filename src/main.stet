@@ -40,6 +40,8 @@ fn read_limit(name: Str, text: Str) -> Limit {
 }
 
 fn solve(options: Options) -> Text {
+  // A limit that was given is never ignored.
+  claim if succeeds { (options.from is none) == (options.to is none) }
   claim if succeeds {
     if options.from is none {
       working.indefinite returned result

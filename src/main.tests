@@ -137,6 +137,7 @@ test "a definite integral keeps its unsolved part, and gets no decimal value" wi
 test "a missing or unreadable limit is refused" with scenarios {
   with_tool(() => {
     expect run_command("x --from 0") == refused("a definite integral needs both --from and --to")
+    expect run_command("x --to 0") == refused("a definite integral needs both --from and --to")
     expect run_command("x --from 0 --to pi")
       == refused("--to has to be a rational number, inf or -inf")
     expect run_command("x --from 1/0 --to 1") == refused("--from, column 3: this divides by zero")

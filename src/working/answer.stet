@@ -9,12 +9,23 @@ spec fn mark(piece: Piece, variable: Str) -> [u8] {
   "\n   UNSOLVED: an integral remains, because " + bases_of(piece, variable) + " couldn't be split."
 }
 
+// This is how a sum starts. A first term of 0 is left out.
+spec fn leading(term: Str) -> [u8] {
+  if term is "" | "0" { "" } else { term + " + " }
+}
+
 fn indefinite_answer(problem: Str, integral: Integral, variable: Str, constant: Str) -> Text {
   require constant is "C" | "K"
 
-  // An unsolved piece stays in the answer as an integral, and is marked.
-  claim if integral.parts.unsolved is some(piece) {
-    result.ends_with(remaining(piece, variable, none) + " + " + constant + mark(piece, variable))
+  // It gives the antiderivative that was checked. An unsolved piece stays after that as an
+  // integral, and is marked.
+  claim {
+    checked = Notation { variable }.antiderivative(integral.solved)
+    result
+      == problem + " = " + leading(checked) + match integral.parts.unsolved {
+        none => constant
+        some(piece) => remaining(piece, variable, none) + " + " + constant + mark(piece, variable)
+      }
   }
 
   solved = Notation { variable }.antiderivative(integral.solved)
@@ -29,13 +40,18 @@ fn definite_answer(problem: Str, outcome: Outcome, variable: Str, limits: Limits
     result.starts_with(problem + " DIVERGES: ")
   }
 
-  // An unsolved piece is marked. It stays as an integral, with no decimal after it, unless the
-  // whole problem does.
+  claim if outcome is :no_length { result.starts_with(problem + " = 0, ") }
+
+  // An unsolved piece is marked. It stays as an integral, after the value of the rest and with no
+  // decimal, unless the whole problem does.
   claim if outcome is :converges(found) and found.integral.parts.unsolved is some(piece) {
-    if found.evaluation is none {
-      result == problem + not_separately + mark(piece, variable)
-    } else {
-      result.ends_with(remaining(piece, variable, limits) + mark(piece, variable))
+    result == match found.evaluation {
+      none => problem + not_separately + mark(piece, variable)
+      some(evaluation) => problem
+        + " = "
+        + leading(exact_value(evaluation.difference))
+        + remaining(piece, variable, limits)
+        + mark(piece, variable)
     }
   }
 
