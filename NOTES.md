@@ -8,6 +8,15 @@
   blow up there, so the working points out the hole and the integral has a value.
 - **Does a pole right at a limit count as crossed?** Yes, since that integral diverges too. But if
   the two limits are equal, nothing is crossed, and the integral is 0 even at a pole.
+- **Should a huge exponent be refused?** None is, since the spec gives no size. So a slip such as
+  `x^100000000` can use up the machine's memory. A cap on the degree and on the size of a number
+  would refuse it at once, but the owner has to choose them.
+- **Is `0.1(6)` a repeating decimal?** No, it's the product 0.1 × 6, and `0.(3)` is 0. The first line
+  shows that, but there's no warning. If instructors write it that way, it should be refused, as
+  `1/2x` is.
+- **Are ten decimal places enough?** A tiny value shows as 0.0000000000, beside its exact form. So
+  does a tiny zero of an unsplit factor, which has no exact form. The alternative is ten significant
+  digits.
 
 ## Rules that must always hold
 1. The pieces add back to exactly the fraction that I typed.
@@ -22,8 +31,9 @@
 ## Other rules
 - A quadratic with irrational real roots, such as `x^2 - 2`, stays one piece, and integrates to the
   logarithm of a ratio.
-- All the factors that can't be split share one unsolved piece. An answer that has one gets no
-  decimal value, but it's still checked for poles.
+- All the factors that can't be split share one unsolved piece, and those with the same power are
+  multiplied together, even if they were typed apart. An answer that has such a piece gets no decimal
+  value, but it's still checked for poles.
 - If the solved and unsolved pieces only converge at infinity when taken together, the answer says
   that the integral converges, and leaves all of it unsolved.
 - A divergent integral stops after the check, with no pieces and no principal value.
@@ -36,6 +46,6 @@
 - A square root is simplified by taking out the squares of primes below 10,000, and what's left if
   that's a square. It's exact either way.
 - Inverse tangents of the standard angles become multiples of π. Others aren't combined.
-- A value that isn't an integer is also given to ten decimal places, so a tiny one shows as zero
-  there. A pole of an unsplit factor is given only as a decimal.
+- A value that isn't an integer is also given to ten decimal places. A zero of an unsplit factor is
+  given only as such a decimal.
 - Parentheses nested about 1,000 deep are refused, so that the stack can't overflow.
