@@ -1,13 +1,6 @@
 # Notes
 
 ## Open questions about the spec
-- **How far should a denominator be split?** It's split into every linear and quadratic factor that
-  has rational coefficients. So `x^4 + 4` is split, while `x^4 + 1` and `x^3 - 2`, whose factors
-  need roots as coefficients, stay unsolved. They stay so even where a substitution would work.
-- **Does a zero of the denominator count if the numerator cancels it?** No. The function doesn't
-  blow up there, so the working points out the hole and the integral has a value.
-- **Does a pole right at a limit count as crossed?** Yes, since that integral diverges too. But if
-  the two limits are equal, nothing is crossed, and the integral is 0 even at a pole.
 - **Should a huge exponent be refused?** None is, since the spec gives no size. So a slip such as
   `x^100000000` can use up the machine's memory. A cap on the degree and on the size of a number
   would refuse it at once, but the owner has to choose them.
@@ -29,6 +22,11 @@
 6. What I type is never silently read as some other fraction.
 
 ## Other rules
+- A denominator is split into linear and quadratic factors with rational coefficients. So `x^4 + 4`
+  is split, while `x^4 + 1` and `x^3 - 2` stay unsolved, even where a substitution would work.
+- A zero of the denominator that the numerator cancels is a hole. The working points it out, and it
+  doesn't make an integral diverge.
+- A pole right at a limit makes the integral diverge. But equal limits give 0, even at a pole.
 - A quadratic with irrational real roots, such as `x^2 - 2`, stays one piece, and integrates to the
   logarithm of a ratio.
 - All the factors that can't be split share one unsolved piece, and those with the same power are
