@@ -143,3 +143,13 @@ test "a missing or unreadable limit is refused" with scenarios {
     expect run_command("x --from 1/0 --to 1") == refused("--from, column 3: this divides by zero")
   })
 }
+
+test "a repeating decimal is refused, in the fraction or in a limit" with scenarios {
+  with_tool(() => {
+    why = "this looks like a repeating decimal. Write a fraction, or a * before the ( to multiply"
+    expect run_command("1/(3x-1) --from -1 --to 0.(3)") == refused("--to, column 1: {why}")
+    expect run_command("x --from -0.(3) --to 1") == refused("--from, column 2: {why}")
+    expect run_command("0.1(6)/x") == refused("the fraction, column 1: {why}")
+    expect answer("0.5(2x)+0.1*(6)+2(3)") == "∫ (x + 33/5) dx = x^2/2 + 33x/5 + C"
+  })
+}
