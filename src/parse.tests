@@ -49,6 +49,19 @@ test "only a sign can follow an operator, however each is spelled" {
   expect (refusal(text) == "accepted") == (second is "+" | "-" | "−" or text == "x**2")
 }
 
+test "a number and a group are a product, unless they look like a repeating decimal" {
+  before = each("", "−", "x + 2*", "(1/x)·")
+  number = each("2", "10", "0.", "12.", ".5", "0.1", "3.250")
+  group = each("(3)", "(0)", "(142857)", " (3)", "( 3)", "[3]", "(2x)", "(-3)", "(.3)", "(1+2)")
+  after = each("", "x", "^2", "/x")
+  text = before + number + group + after
+  if number.contains(".") and group is "(3)" | "(0)" | "(142857)" {
+    expect refusal(text).starts_with("{before.char_count() + 1}: this looks like a repeating")
+  } else {
+    expect formula(text) == formula("{before}{number}*{group}{after}")
+  }
+}
+
 test "what isn't a ratio of polynomials is refused" {
   expect refusal("") == "1: expected a number, a lowercase letter or (, but the text ended"
   expect refusal("(x + 1]") == "7: expected an operator or ), but found ]"
