@@ -4,9 +4,8 @@
 - **Should a huge exponent be refused?** None is, since the spec gives no size. So a slip such as
   `x^100000000` can use up the machine's memory. A cap on the degree and on the size of a number
   would refuse it at once, but the owner has to choose them.
-- **Is `0.1(6)` a repeating decimal?** No, it's the product 0.1 × 6, and `0.(3)` is 0. The first line
-  shows that, but there's no warning. If instructors write it that way, it should be refused, as
-  `1/2x` is.
+- **Should `0.1[6]` and `0.1( 6 )` be refused as repeating decimals too?** They're products, as
+  `0.1 (6)` is. Only round parentheses with nothing but digits in them are refused.
 - **Are ten decimal places enough?** A tiny value shows as 0.0000000000, beside its exact form. So
   does a tiny zero of an unsplit factor, which has no exact form. The alternative is ten significant
   digits.
@@ -19,7 +18,7 @@
 4. An integral that converges is never called divergent, and its value is right.
 5. A denominator that can't be split stays visibly unsolved in the answer, and one that has a linear
    or quadratic factor with rational coefficients always has it split off.
-6. What I type is never silently read as some other fraction.
+6. Neither the fraction nor a limit that I type is silently read as something else.
 
 ## Other rules
 - A denominator is split into linear and quadratic factors with rational coefficients. So `x^4 + 4`

@@ -117,10 +117,23 @@ fn Parser.group(edit self, open: Str, close: Str) -> Fraction {
 fn Parser.number(edit self) -> Ratio {
   start = @input.offset()
   whole = @input.eat_while(digits)
-  places = if @input.eat(".") { @input.eat_while(digits) } else { "" }
+  has_point = @input.eat(".")
+  places = @input.eat_while(digits)
+  if has_point and starts_with_enclosed_digits(@input.rest) {
+    fail @mistake_at(
+      start,
+      "this looks like a repeating decimal. Write a fraction, or a * before the ( to multiply",
+    )
+  }
+
   top = Integer.parse_decimal(whole + places, system.no_limit)
     else fail @mistake_at(start, "a decimal point needs a digit beside it")
   Ratio(top, Integer.from_int(10).pow(places.size))
+}
+
+fn starts_with_enclosed_digits(text: Str) -> Bool {
+  var ahead = scan.new(text)
+  ahead.eat("(") and not ahead.eat_while(digits).is_empty() and ahead.eat(")")
 }
 
 fn Parser.letter(edit self) -> Fraction {

@@ -168,17 +168,20 @@ fn draw_product(left: Typed, operator: Char, right: Typed) -> Typed {
   }
 }
 
-// This can follow another factor with no sign between them, as in 2x or x(x + 1)^2.
-fn Typed.as_next_factor(self) -> Text {
-  factor = @at_least(:power)
-  spelled(["", " "])
-    + if factor.text[0] is 'x' | '(' | '[' { factor.text } else { factor.enclosed().text }
+// Adds another factor with no sign between them, as in 2x or x(x + 1)^2.
+fn Typed.followed_by(self, next: Typed) -> Text {
+  factor = next.at_least(:power)
+  written = if factor.text[0] is 'x' | '(' | '[' { factor.text } else { factor.enclosed().text }
+  needs_space = without_digits(@text).ends_with(".") and without_digits(written).starts_with("()")
+  @text + (if needs_space { " " } else { spelled(["", " "]) }) + written
 }
+
+fn without_digits(text: Str) -> List<u8> { text.bytes.filter(byte => not byte.is_digit()) }
 
 fn draw_side_by_side(left: Typed, right: Typed) -> Typed {
   first = if left.ends_with_divisor { left.enclosed() } else { left.at_least(:product) }
   value = combined(left.value, '*', right.value)
-  Typed { text: first.text + right.as_next_factor(), binding: :product, value }
+  Typed { text: first.followed_by(right), binding: :product, value }
 }
 
 fn draw(x: Ratio, depth: Int) -> Typed {
@@ -225,6 +228,5 @@ test "a factor beside any divisor is refused, and never guessed at" (x: i8) {
   at = Ratio.of(x)
   quotient = draw_product(draw(at, 2), '/', draw(at, 2))
   if quotient.value is none { return }
-  expect refusal(quotient.text + draw(at, 2).as_next_factor())
-    .contains("is this part of the denominator?")
+  expect refusal(quotient.followed_by(draw(at, 2))).contains("is this part of the denominator?")
 }
