@@ -153,3 +153,14 @@ test "a repeating decimal is refused, in the fraction or in a limit" with scenar
     expect answer("0.5(2x)+0.1*(6)+2(3)") == "∫ (x + 33/5) dx = x^2/2 + 33x/5 + C"
   })
 }
+
+test "a limit that's given twice is refused, even with the same value" with scenarios {
+  option = each("--from", "--to")
+  again = option + each(" ", "=") + each("-1", "2", "1")
+  arguments = each("1/x^2 --from -1 --to 2 {again}", "{again} 1/x^2 --from -1 --to 2")
+  with_tool(() => {
+    result = run_command(arguments)
+    expect result.exit_code == 2 and result.stdout == ""
+    expect result.stderr.contains("{option} was given twice")
+  })
+}
