@@ -67,7 +67,7 @@ fn main() -> u8 {
   claim before io.write_stdout(output) { solve returned output }
   claim after solve returned _ { io.write_stdout called }
 
-  options = cli.read<Options>("partfrac") catch e { return cli.report(e) }
+  options = cli.read<Options>("partfrac", reject_repeats: true) catch e { return cli.report(e) }
   output = solve(options) catch e {
     return io.report(2, "partfrac: {system.unquoted_line(e.message)}")
   }
