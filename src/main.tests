@@ -164,3 +164,20 @@ test "a limit that's given twice is refused, even with the same value" with scen
     expect result.stderr.contains("{option} was given twice")
   })
 }
+
+test "input that's too large is refused, with its column and the limit" with scenarios {
+  with_tool(() => {
+    exponent = "this is too large: an exponent has to be from -10,000 to 10,000"
+    degree = "this is too large: a numerator or denominator can't have a degree above 1,000"
+    digits = "this is too large: a coefficient can't have more than 10,000 digits"
+    expect run_command("x^1001/x") == refused("the fraction, column 1: {degree}")
+    expect run_command("2+(x^100)^100") == refused("the fraction, column 3: {degree}")
+    expect run_command("1/(x^600*x^401)") == refused("the fraction, column 9: {degree}")
+    expect run_command("x^1000+1/x") == refused("the fraction, column 7: {degree}")
+    expect run_command("x^100000000") == refused("the fraction, column 3: {exponent}")
+    expect run_command("(10^9999x+1)^1000") == refused("the fraction, column 1: {digits}")
+    expect run_command("x --from 1^-10001 --to 2") == refused("--from, column 4: {exponent}")
+    expect run_command("x --from 0 --to 10^10000") == refused("--to, column 1: {digits}")
+    expect answer("x^1000") == "∫ x^1000 dx = x^1001/1001 + C"
+  })
+}
