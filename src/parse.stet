@@ -5,6 +5,7 @@ import system
 import ./fraction { Fraction }
 import ./poly { Poly }
 import ./ratio { Ratio }
+import ./size
 
 // The variable is none if the text had only numbers.
 pub data Formula { fraction: Fraction, variable: Text? }
@@ -17,6 +18,9 @@ type Parser { input: scan.Scanner, variable: Text? = none }
 const digits = ascii_set("0123456789")
 
 pub fn formula(text: Str) -> Formula {
+  // It's within the size limits, as is each sum, product, power and number that it's made from.
+  claim if succeeds { size.fits(result.fraction) }
+
   // Text that's pasted from a document has this minus. It stays one character, for the columns.
   plain = text.replace("−", "-")
   var parser = Parser { input: scan.new(plain) }
@@ -27,6 +31,7 @@ pub fn formula(text: Str) -> Formula {
 
 fn Parser.sum(edit self) -> Fraction {
   max_depth 1000  // This keeps the stack from overflowing.
+  claim if succeeds { size.fits(result) }
 
   var total = @product()
   while @input.skip_to_token() is some('+' | '-') { total = total.add(@product()) }
@@ -34,6 +39,8 @@ fn Parser.sum(edit self) -> Fraction {
 }
 
 fn Parser.product(edit self) -> Fraction {
+  claim if succeeds { size.fits(result) }
+
   var total = @signed_power(), follows_division = false
   loop {
     next = @input.skip_to_token() else return total
@@ -77,6 +84,8 @@ fn Parser.eat_signs(edit self) -> Bool {
 }
 
 fn Parser.power(edit self) -> Fraction {
+  claim if succeeds { size.fits(result) }
+
   start = @token_start()
   base = @atom()
   if not (@input.eat_token("^") or @input.eat_token("**")) { return base }
@@ -97,6 +106,8 @@ fn Parser.power(edit self) -> Fraction {
 fn read_size(written: Str) -> Size? { Size.of(try written.to_int()) }
 
 fn Parser.atom(edit self) -> Fraction {
+  claim if succeeds { size.fits(result) }
+
   match @input.skip_to_token() {
     some('(') => @group("(", ")")
     some('[') => @group("[", "]")
