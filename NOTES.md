@@ -1,9 +1,10 @@
 # Notes
 
 ## Open questions about the spec
-- **Should a huge exponent be refused?** None is, since the spec gives no size. So a slip such as
-  `x^100000000` can use up the machine's memory. A cap on the degree and on the size of a number
-  would refuse it at once, but the owner has to choose them.
+- **Does a shared number count towards the size limits, as a shared x does?** No. Each step is
+  measured as the first line would show it, over one denominator. So a number that divides every
+  coefficient is canceled first, and a sum is taken over its lowest common denominator.
+  `10^9999/7*(14/3)` and `1/x^1000 + 1/x^1000` are accepted, as is 0.5 with any number of zeros after it.
 - **Should `0.1[6]` and `0.1( 6 )` be refused as repeating decimals too?** They're products, as
   `0.1 (6)` is. Only round parentheses with nothing but digits in them are refused.
 - **Are ten decimal places enough?** A tiny value shows as 0.0000000000, beside its exact form. So
@@ -19,6 +20,7 @@
 5. A denominator that can't be split stays visibly unsolved in the answer, and one that has a linear
    or quadratic factor with rational coefficients always has it split off.
 6. Neither the fraction nor a limit that I type is silently read as something else.
+7. Input within the size limits is never refused as too large, and input beyond them is always refused.
 
 ## Other rules
 - A denominator is split into linear and quadratic factors with rational coefficients. So `x^4 + 4`
@@ -45,4 +47,6 @@
 - Inverse tangents of the standard angles become multiples of π. Others aren't combined.
 - A value that isn't an integer is also given to ten decimal places. A zero of an unsplit factor is
   given only as such a decimal.
+- The column for "too large" is where the number, the exponent's digits or the power starts. For a
+  product, quotient or sum, it's where the two parts join.
 - Parentheses nested about 1,000 deep are refused, so that the stack can't overflow.

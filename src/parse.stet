@@ -5,7 +5,7 @@ import system
 import ./fraction { Fraction }
 import ./poly { Poly }
 import ./ratio { Ratio }
-import ./size
+import ./size { Exponent, TooLarge }
 
 // The variable is none if the text had only numbers.
 pub data Formula { fraction: Fraction, variable: Text? }
@@ -34,7 +34,12 @@ fn Parser.sum(edit self) -> Fraction {
   claim if succeeds { size.fits(result) }
 
   var total = @product()
-  while @input.skip_to_token() is some('+' | '-') { total = total.add(@product()) }
+  while @input.skip_to_token() is some('+' | '-') {
+    start = @input.offset()
+    term = @product()
+    total = size.sum(total, term) catch e { fail @mistake_at(start, e.message()) }
+  }
+
   total
 }
 
@@ -44,13 +49,14 @@ fn Parser.product(edit self) -> Fraction {
   var total = @signed_power(), follows_division = false
   loop {
     next = @input.skip_to_token() else return total
-    if @input.eat("*") or @input.eat("·") or @input.eat("×") {
-      total = total.mul(@signed_power())
+    start = @input.offset()
+    factor = if @input.eat("*") or @input.eat("·") or @input.eat("×") {
       follows_division = false
+      @signed_power()
     } else if @input.eat("/") {
-      start = @token_start()
-      total = total.mul(@reciprocal(@signed_power(), start))
       follows_division = true
+      divisor_start = @token_start()
+      @reciprocal(@signed_power(), divisor_start)
     } else if next is '(' | '[' | 'a'..='z' {
       // People disagree about whether 1/2x is x/2 or 1/(2x), so neither is assumed.
       if follows_division {
@@ -60,14 +66,18 @@ fn Parser.product(edit self) -> Fraction {
         )
       }
 
-      total = total.mul(@power())
+      @power()
     } else {
       return total
     }
+
+    total = size.product(total, factor) catch e { fail @mistake_at(start, e.message()) }
   }
 }
 
 fn Parser.signed_power(edit self) -> Fraction {
+  claim if succeeds { size.fits(result) }
+
   if @eat_signs() { @power().neg() } else { @power() }
 }
 
@@ -99,22 +109,27 @@ fn Parser.power(edit self) -> Fraction {
     fail @mistake_at(exponent_start, "an exponent has to be an integer")
   }
 
-  exponent = read_size(written) else fail @mistake_at(exponent_start, "this exponent is too large")
-  if is_negative { @reciprocal(base, start).pow(exponent) } else { base.pow(exponent) }
+  exponent =
+    read_exponent(written) else fail @mistake_at(exponent_start, TooLarge.exponent.message())
+  factor = if is_negative { @reciprocal(base, start) } else { base }
+  size.raised(factor, exponent) catch e { fail @mistake_at(start, e.message()) }
 }
 
-fn read_size(written: Str) -> Size? { Size.of(try written.to_int()) }
+fn read_exponent(written: Str) -> Exponent? { Exponent.of(try written.to_int()) }
 
 fn Parser.atom(edit self) -> Fraction {
   claim if succeeds { size.fits(result) }
 
-  match @input.skip_to_token() {
+  start = @token_start()
+  found = match @input.peek_byte() {
     some('(') => @group("(", ")")
     some('[') => @group("[", "]")
     some('0'..='9' | '.') => Fraction.constant(@number())
     some('a'..='z') => @letter()
     else => fail @unexpected("a number, a lowercase letter or (")
   }
+
+  size.checked(found) catch e { fail @mistake_at(start, e.message()) }
 }
 
 fn Parser.group(edit self, open: Str, close: Str) -> Fraction {

@@ -71,7 +71,8 @@ test "what isn't a ratio of polynomials is refused" {
   expect refusal("x^0.5") == "3: an exponent has to be an integer"
   expect refusal("x^(1/2)") == "4: an exponent has to be an integer"
   expect refusal("2^x") == "3: an exponent has to be an integer"
-  expect refusal("x^99999999999999999999") == "3: this exponent is too large"
+  expect refusal("x^99999999999999999999")
+    == "3: this is too large: an exponent has to be from -10,000 to 10,000"
   expect refusal("sin(x)").ends_with("this has both s and i")
   expect refusal("(".repeat(5000)).ends_with("this is nested too deeply")
 }

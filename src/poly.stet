@@ -96,7 +96,15 @@ pub fn Poly.scale(self, factor: Integer) -> Poly {
   Poly(total)
 }
 
-pub fn Poly.neg(self) -> Poly { @scale(one.neg()) }
+pub fn Poly.neg(self) -> Poly {
+  claim is_multiple(result.coefficients, @coefficients, -1)
+  claim every x: Int { result.at(x) == -@at(x) }
+
+  var coefficients = copy @coefficients
+  multiply(edit coefficients, one.neg())
+  Poly { coefficients }
+}
+
 pub fn Poly.sub(self, other: Poly) -> Poly { @add(other.neg()) }
 
 pub fn Poly.mul(self, other: Poly) -> Poly {

@@ -26,3 +26,17 @@ expect_answer '≈ 3.1415926536' '10^1000/(x^2 + 10^2000)' --from -inf --to inf
 
 # The terms of this answer are huge, and all but cancel.
 expect_answer '≈ 0.9999200035' '10^480/(x^40(x + 1)^40)' --from 1000000 --to 1000001
+
+# Multiplying any of these out would take far too long, or all of the memory.
+expect_too_large() {
+  status=0
+  timeout 30 "$PROGRAM" "$1" > out 2> error || status=$?
+  [ $status = 2 ] && [ ! -s out ] && grep -q 'too large' error || { echo "not refused: $1"; exit 1; }
+}
+
+expect_too_large 'x^100000000'
+expect_too_large '((x + 1)^100)^100'
+expect_too_large '(10^9999)^10000'
+expect_too_large '(10^9999x + 1)^1000'
+expect_too_large '(x^2 + 10^9999x + 1)^-500'
+expect_too_large '(10^9000(x + 1)^1000)(10^9000(x + 1)^1000)'
