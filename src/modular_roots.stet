@@ -61,7 +61,7 @@ pub fn find(poly: Poly, bound: Integer) -> Roots {
   }
 }
 
-fn is_prime(n: Int) -> Bool {
+pub fn is_prime(n: Int) -> Bool {
   every divisor in 2..=n.isqrt() { n % divisor != 0 }
 }
 
@@ -91,7 +91,7 @@ fn simple_roots(poly: Poly, prime: Int) -> List<Start>? {
   starts
 }
 
-fn residues(poly: Poly, prime: Int) -> List<Int> {
+pub fn residues(poly: Poly, prime: Int) -> List<Int> {
   modulus = Integer.from_int(prime)
   poly.coefficients.map(
     n => integers.modulo(n, modulus).to_int() else panic("it's below the prime")

@@ -3,6 +3,7 @@
 import big { Integer }
 import ./fraction { Fraction }
 import ./poly { Poly }
+import ./shared_degree
 
 const max_exponent = 10_000
 const max_degree = 1000
@@ -60,6 +61,13 @@ fn check_degree(degree: Int) {
 pub fn sum(a: Fraction, b: Fraction) -> Fraction {
   claim if succeeds { fits(result) and result == a.add(b) }
 
+  in_common = shared_degree.upper_bound(a.bottom, b.bottom)
+  check_degree(a.bottom.degree() + b.bottom.degree() - in_common)
+
+  // The two halves of the numerator can only cancel at the top if they have the same degree.
+  left = a.top.degree() + b.bottom.degree()
+  right = b.top.degree() + a.bottom.degree()
+  if left != right { check_degree(max(left, right) - in_common) }
   checked(a.add(b))
 }
 

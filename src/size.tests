@@ -24,6 +24,7 @@ test "each limit can be reached, and can't be passed" {
     ("x^600x^400*0", "x^600x^401*0"),
     ("1/x^600/x^400", "1/x^600/x^401"),
     ("x^999 + 1/x - x^999", "x^1000 + 1/x - x^1000"),
+    ("x^1000/(x^2 + 1) - x^1000/(x^2 + 2)", "x^1000/(x^2 + 1) + x^1000/(x^2 + 2)"),
     ("1/x^1000 + 1/x^1000", "1/x^1000 + 1/(x + 1)"),
     ("1/(x^501 - 1) + 1/(x^500 - 1)", "1/(x^501 - 1) + 1/(x^500 + 1)"),
     ("00{nines}", "100{zeros}"),

@@ -40,3 +40,5 @@ expect_too_large '(10^9999)^10000'
 expect_too_large '(10^9999x + 1)^1000'
 expect_too_large '(x^2 + 10^9999x + 1)^-500'
 expect_too_large '(10^9000(x + 1)^1000)(10^9000(x + 1)^1000)'
+expect_too_large '1/(x^2 + 1)^300 + 1/(x - 3)^500'
+expect_too_large 'x^600/(x^2 + 1)^250 + 1/(x - 3)^500'
