@@ -92,6 +92,18 @@ test "a pole's last decimal place is right, even close to halfway" with scenario
   })
 }
 
+test "a tiny value or zero shows six significant digits, up to the 30th place" with scenarios {
+  with_tool(() => {
+    expect answer("1/(x^2+1)^4 --from 100 --to inf").ends_with(" ≈ 0.00000000000000142813")
+    expect answer("1/(x^2+1) --from 1000001 --to 1000000")
+      .ends_with(" = arctan(1000000) - arctan(1000001) ≈ -0.000000000000999999")
+    expect answer("1/(10^18x^3-2) --from -1 --to 1").ends_with(" blows up at x ≈ 0.00000125992.")
+    expect answer("1 --from 0 --to 2*10^-6").ends_with(" ≈ 0.00000200000")
+    expect answer("1 --from 0 --to -10^-31").ends_with(" ≈ 0.{"0".repeat(30)}")
+    expect answer("1/(10^99x^3+2) --from -1 --to 1").ends_with(" x ≈ 0.{"0".repeat(30)}.")
+  })
+}
+
 test "poles are listed from left to right, however close they are" with scenarios {
   with_tool(() => {
     expect answer("1/((x-10^-20)(x-2*10^-20)) --from -1 --to 1")
