@@ -11,7 +11,7 @@ from collections import Counter
 from decimal import Decimal
 
 from polynomials import divide, gcd, multiply, written, zero_counter
-from program import function, number, run
+from program import function, number, run, stands_for
 
 INFINITY = Decimal("inf")
 checked = Counter()
@@ -83,8 +83,8 @@ def check(text, top, bottom, start, end, answer):
         assert not approximate
     elif not re.fullmatch(r"-?\d+", exact):
         # The slack allows for a value that's exactly halfway between two decimals.
-        assert re.fullmatch(r"-?\d+\.\d{10}", approximate)
-        assert abs(Decimal(approximate) - expected) < Decimal("0.5e-10") + Decimal("1e-25")
+        least, most = stands_for(approximate)
+        assert least - Decimal("1e-25") < expected < most + Decimal("1e-25")
     assert abs(value - expected) < Decimal("1e-25"), f"{value} isn't {expected}"
     return "unsolved" if unsolved else limits
 

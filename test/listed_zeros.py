@@ -12,7 +12,7 @@ from decimal import Decimal
 from fractions import Fraction
 
 from polynomials import divide, gcd, multiply, written, zero_counter
-from program import number, run
+from program import number, run, stands_for
 
 INFINITY = Decimal("inf")
 checked = Counter()
@@ -26,10 +26,21 @@ def check_list(kind, pattern, output, p, low, high):
     assert len(places) == count(low, high), kind
     for before, place in enumerate(places):
         is_rounded = place.startswith("x ≈ ")
-        x = Decimal(place[4:]) if is_rounded else Decimal(number(place[4:]))
-        near = Decimal("0.5e-10") if is_rounded else Decimal("1e-70")
-        assert (count(low, x - near) if low <= x - near else 0) <= before < count(low, x + near), place
+        if is_rounded:
+            left, right = stands_for(place[4:])
+        else:
+            left, right = (number(place[4:]) + Decimal(near) for near in ["-1e-70", "1e-70"])
+        assert (count(low, left) if low <= left else 0) <= before < count(low, right), place
         checked[kind, is_rounded] += 1
+
+
+def draw_center(is_tiny):
+    if is_tiny:
+        # This is halfway between two decimals, or else where the number of places changes.
+        digits = rng.choice([rng.randrange(1_000_005, 10**7, 10), 9_999_995, 1_000_000, 5])
+        return Decimal(rng.choice([-digits, digits])).scaleb(-rng.choice([11, 12, 13, 20, 30, 31]))
+    # An odd multiple of this is halfway between two decimals of ten places.
+    return rng.choice([rng.randint(-3, 3), rng.randint(-(10**11), 10**11)]) * Decimal("0.5e-10")
 
 
 def draw_base(center):
@@ -39,13 +50,12 @@ def draw_base(center):
     for _ in range(nearby):
         base = multiply(base, [1, -center])
     base[-1] -= rng.choice([-3, -2, 2, 3, 5]) * spread**nearby
-    return [int(a * 10 ** (30 * nearby)) for a in base]
+    return [int(a * 10 ** (31 * nearby)) for a in base]
 
 
 rng = random.Random(1)
-for _ in range(200):
-    # An odd multiple of this is halfway between two decimals.
-    center = rng.choice([rng.randint(-3, 3), rng.randint(-(10**11), 10**11)]) * Decimal("0.5e-10")
+for is_tiny in [False] * 200 + [True] * 60:
+    center = draw_center(is_tiny)
     top, bottom = [1], [1]
     for _ in range(rng.randint(2, 3)):
         base = draw_base(Fraction(center))

@@ -8,7 +8,7 @@ import re
 from collections import Counter
 from decimal import Decimal
 
-from program import function, number, run
+from program import function, number, rounded, run
 
 # Each base, with its real roots.
 BASES = {
@@ -70,7 +70,7 @@ def check_definite(output, given, roots, start, end):
         value += area(function(unsolved[1]), start, end)
     expect_close("value", value, area(given, start, end), 1e-6)
     if approximate:
-        assert Decimal(approximate) == round(value, 10)
+        assert approximate == rounded(value)
         checked["decimal"] += 1
     if printed := re.search(r"[FI]\(x\) = (.*)", output):
         for at, value in re.findall(r"^ *[FI]\(([-\d/]+)\) = (.*)", output, re.M):

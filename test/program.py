@@ -36,3 +36,26 @@ def function(text, unknowns={}):
         code += f"Decimal({token})" if token.isdigit() else {"^": "**", "π": "pi"}.get(token, token)
         after_value = token not in FUNCTIONS and token not in "+-/^("
     return eval("lambda x: " + code, dict(NAMES, **unknowns))
+
+
+def rounded(value):
+    """Writes a Decimal as the program should."""
+    if abs(value) >= Decimal("0.00001"):
+        places = 10
+    else:
+        places = min(5 - value.adjusted(), 30) if value else 30
+    nearest = round(value, places)
+    return f"{nearest or abs(nearest):f}"
+
+
+def stands_for(decimal):
+    """Returns the ends of the range of numbers that should be printed as this decimal."""
+    places = len(re.fullmatch(r"-?\d+\.(\d{10,30})", decimal)[1])
+    size, unit = abs(Decimal(decimal)), Decimal(10) ** -places
+    low, high = size - unit / 2, size + unit / 2
+    if places < 30:
+        low = max(low, unit * 10**5)
+    if places > 10:
+        high = min(high, unit * 10**6)
+    assert low < high and (size or decimal[0] != "-"), decimal
+    return (-high, -low) if decimal[0] == "-" else (low, high)

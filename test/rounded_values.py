@@ -1,0 +1,33 @@
+#!/usr/bin/env python3
+"""Checks the decimal that the built program gives for a definite value, digit for digit.
+
+Each integral has a known value, and is scaled to every size from 1,000 down to 10^-35.
+"""
+import random
+from decimal import Decimal
+
+from program import number, rounded, run
+
+INTEGRALS = [
+    ("1", "0", "1", "1"),
+    ("x^2", "0", "1", "1/3"),
+    ("1/x", "1", "2", "ln(2)"),
+    ("1/(x^2+1)", "-inf", "inf", "π"),
+    ("1/(x^2+2)", "0", "5", "arctan(5/√2)/√2"),
+    ("1/(x^2-2)", "2", "inf", "ln(1 + √2)/√2"),
+    ("x^4(1-x)^4/(1+x^2)", "0", "1", "22/7 - π"),
+]
+
+
+def check(text, start, end, value):
+    printed = run(text, "--from", start, "--to", end).split()[-1]
+    expected = f"{value:.0f}" if value == int(value) else rounded(value)
+    assert printed == expected, f"{text} from {start} to {end} is {expected}, not {printed}"
+
+
+rng = random.Random(1)
+for text, start, end, exact in INTEGRALS:
+    for power in range(-35, 3):
+        # This is halfway between two numbers of six digits.
+        scale = Decimal(rng.choice([-1, 1]) * rng.randrange(1_000_005, 10**7, 10)).scaleb(power - 6)
+        check(f"{scale:f}*{text}", start, end, scale * number(exact))
