@@ -7,9 +7,8 @@
   `10^9999/7*(14/3)` and `1/x^1000 + 1/x^1000` are accepted, as is 0.5 with any number of zeros after it.
 - **Should `0.1[6]` and `0.1( 6 )` be refused as repeating decimals too?** They're products, as
   `0.1 (6)` is. Only round parentheses with nothing but digits in them are refused.
-- **Are ten decimal places enough?** A tiny value shows as 0.0000000000, beside its exact form. So
-  does a tiny zero of an unsplit factor, which has no exact form. The alternative is ten significant
-  digits.
+- **How many places does a tiny number get if it rounds up to a power of ten?** Its true size
+  decides. So 0.0000009999996 is rounded at its 12th place, to 0.000001000000.
 
 ## Rules that must always hold
 1. The pieces add back to exactly the fraction that I typed.
@@ -21,6 +20,7 @@
    or quadratic factor with rational coefficients always has it split off.
 6. Neither the fraction nor a limit that I type is silently read as something else.
 7. Input within the size limits is never refused as too large, and input beyond them is always refused.
+8. Every decimal is the true number, correctly rounded to the places shown.
 
 ## Other rules
 - A denominator is split into linear and quadratic factors with rational coefficients. So `x^4 + 4`
@@ -45,8 +45,6 @@
 - A square root is simplified by taking out the squares of primes below 10,000, and what's left if
   that's a square. It's exact either way.
 - Inverse tangents of the standard angles become multiples of π. Others aren't combined.
-- A value that isn't an integer is also given to ten decimal places. A zero of an unsplit factor is
-  given only as such a decimal.
 - The column for "too large" is where the number, the exponent's digits or the power starts. For a
   product, quotient or sum, it's where the two parts join.
 - Parentheses nested about 1,000 deep are refused, so that the stack can't overflow.

@@ -5,15 +5,52 @@ import ./exact { Constant, Exact }
 import ./integers { one, zero }
 import ./ratio { Ratio }
 
-const places = 10
+const usual_places = 10
+const max_places = 30
+const significant_digits = 6
 
 // These cover the 30 places that are checked, and leave ample room for the errors of rounding in a
 // series.
 const spare_bits = 160
 
+// Is the size of the value, times 10^places, at least 100,000?
+spec fn has_six_digits(value: Ratio, places: Int) -> Bool {
+  value.top.value().abs() * 10.power(places) >= 100_000 * value.bottom.value()
+}
+
+// The number is scaled/10^places.
+data Rounded { scaled: Integer, places: Size }
+
+fn round(value: Ratio) -> Rounded {
+  // It has ten places, or just enough more to reach the sixth significant digit, up to 30.
+  claim 10 <= result.places <= 30
+  claim result.places == 30 or has_six_digits(value, result.places)
+  claim result.places == 10 or not has_six_digits(value, result.places - 1)
+
+  // It's off by at most half of its last place.
+  claim {
+    bottom = value.bottom.value()
+    2 * (result.scaled.value() * bottom - value.top.value() * 10.power(result.places)).abs()
+      <= bottom
+  }
+
+  ten = Integer.from_int(10)
+  enough = value.bottom.mul(ten.pow(significant_digits - 1))
+  var places: Size = usual_places, top = value.top.mul(ten.pow(usual_places))
+  while places < max_places and top.abs().compare(enough) < 0 {
+    invariant top.value() == value.top.value() * 10.power(places)
+    invariant places == 10 or not has_six_digits(value, places - 1)
+
+    places += 1
+    top = top.mul(ten)
+  }
+
+  scaled = top.div_rounded(value.bottom, :half_even) else panic("a ratio's bottom isn't 0")
+  Rounded { scaled, places }
+}
+
 pub fn of_ratio(value: Ratio) -> Text {
-  scaled = value.top.mul(Integer.from_int(10).pow(places)).div_rounded(value.bottom, :half_even)
-    else panic("a ratio's bottom isn't 0")
+  Rounded { scaled, places } = round(value)
   digits = scaled.magnitude.decimal().pad_start(places + 1, '0')
   point = digits.size - places
   "{if scaled.negative { "-" } else { "" }}{digits[..point]}.{digits[point..]}"
