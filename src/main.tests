@@ -104,6 +104,15 @@ test "a tiny value or zero shows six significant digits, up to the 30th place" w
   })
 }
 
+test "a value's last decimal place is right, even close to halfway" with scenarios {
+  with_tool(() => {
+    // These are 1.000005 * 10^-25, minus or plus about 3 * 10^-76.
+    zeros = "0".repeat(24)
+    expect answer("1/(1+x^2) --from 0 --to 1.000005*10^-25").ends_with(" ≈ 0.{zeros}100000")
+    expect answer("1/(1-x^2) --from 0 --to 1.000005*10^-25").ends_with(" ≈ 0.{zeros}100001")
+  })
+}
+
 test "poles are listed from left to right, however close they are" with scenarios {
   with_tool(() => {
     expect answer("1/((x-10^-20)(x-2*10^-20)) --from -1 --to 1")
