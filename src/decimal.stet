@@ -1,7 +1,7 @@
 // Decimal approximations. Exact answers often subtract huge, nearly equal terms, which would leave
 // nothing of a float, so this works in fixed point with as many bits as the terms need.
 import big { Integer }
-import ./exact { Constant, Exact }
+import ./exact { Amount, Constant, Exact }
 import ./integers { one, zero }
 import ./ratio { Ratio }
 
@@ -9,9 +9,11 @@ const usual_places = 10
 const max_places = 30
 const significant_digits = 6
 
-// These cover the 30 places that are checked, and leave ample room for the errors of rounding in a
-// series.
-const spare_bits = 160
+// These cover the 30 places that are checked, and nearly always settle the rounding.
+const first_bits = 112
+
+// These leave ample room for the errors of rounding in the series, and for their sum.
+const spare_bits = 64
 
 // Is the size of the value, times 10^places, at least 100,000?
 spec fn has_six_digits(value: Ratio, places: Int) -> Bool {
@@ -56,17 +58,55 @@ pub fn of_ratio(value: Ratio) -> Text {
   "{if scaled.negative { "-" } else { "" }}{digits[..point]}.{digits[point..]}"
 }
 
+// Returns a number that's within 2^-first_bits of the value, and has the same decimal.
 pub fn approximate(value: Exact) -> Ratio {
+  rational =
+    value.amounts.first_where(amount => amount.constant is :unit)?.coefficient else Ratio.of(0)
+  others = value.amounts.filter(amount => amount.constant is not :unit)
+  if others.is_empty() { return rational }
+
+  // The others come to an irrational number, whose rounding is settled in the end, or else to 0, as
+  // arctan(1/2) + arctan(1/3) - π/4 does. Then a tie would never be settled, so they're taken to be
+  // 0 once they've canceled far beyond what numbers of their length could do by chance.
+  bits_to_vanish = first_bits + 3 * others.sum(amount => length_in_bits(amount))
+  var bits: Size = first_bits
+  loop {
+    rest = sum_within(others, bits)
+    error = Ratio(one, one.shl(bits))
+    estimate = rational.add(rest)
+    if round(estimate.sub(error)) == round(estimate.add(error)) { return estimate }
+    if bits >= bits_to_vanish and rest.abs().sub(error).sign() <= 0 { return rational }
+    bits *= 2
+  }
+}
+
+// The error is below 2^-right_bits.
+fn sum_within(amounts: [Amount], right_bits: Size) -> Ratio {
   var total = Ratio.of(0)
-  for amount in value.amounts {
+  for Amount { coefficient, constant } in amounts {
     // An error in the constant is multiplied by its coefficient, and by any √d.
-    bits = spare_bits + bit_length(amount.coefficient.top) + bit_length(radicand(amount.constant))
-    total = total.add(
-      amount.coefficient.mul(Ratio(Fixed { bits }.constant(amount.constant), one.shl(bits)))
-    )
+    bits = right_bits + spare_bits + bit_length(coefficient.top) + bit_length(radicand(constant))
+    total = total.add(coefficient.mul(Ratio(Fixed { bits }.constant(constant), one.shl(bits))))
   }
 
   total
+}
+
+// This counts every integer that the amount is written with.
+fn length_in_bits(amount: Amount) -> Int {
+  argument = match amount.constant {
+    :unit | :pi(_) => Ratio.of(1)
+    :log(u) | :log_ratio(u, _) | :arctan(u, _) => u
+  }
+
+  coefficient = amount.coefficient
+  [
+    coefficient.top,
+    coefficient.bottom,
+    argument.top,
+    argument.bottom,
+    radicand(amount.constant),
+  ].sum(n => bit_length(n))
 }
 
 fn bit_length(n: Integer) -> Size { n.magnitude.bit_length() }
