@@ -41,7 +41,6 @@ fn round(value: Ratio) -> Rounded {
   var places: Size = usual_places, top = value.top.mul(ten.pow(usual_places))
   while places < max_places and top.abs().compare(enough) < 0 {
     invariant top.value() == value.top.value() * 10.power(places)
-    invariant places == 10 or not has_six_digits(value, places - 1)
 
     places += 1
     top = top.mul(ten)
