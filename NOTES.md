@@ -4,7 +4,8 @@
 - **Does a shared number count towards the size limits, as a shared x does?** No. Each step is
   measured as the first line would show it, over one denominator. So a number that divides every
   coefficient is canceled first, and a sum is taken over its lowest common denominator.
-  `10^9999/7*(14/3)` and `1/x^1000 + 1/x^1000` are accepted, as is 0.5 with any number of zeros after it.
+  `10^9999/7*(14/3)` and `1/x^1000 + 1/x^1000` are accepted, as is 0.5 with any number of zeros
+  after it.
 - **Should `0.1[6]` and `0.1( 6 )` be refused as repeating decimals too?** They're products, as
   `0.1 (6)` is. Only round parentheses with nothing but digits in them are refused.
 - **How many places does a tiny number get if it rounds up to a power of ten?** Its true size

@@ -35,6 +35,8 @@ fn Parser.sum(edit self) -> Fraction {
 
   var total = @product()
   while @input.skip_to_token() is some('+' | '-') {
+    invariant size.fits(total)  // The limits apply to each partial sum too.
+
     start = @input.offset()
     term = @product()
     total = size.sum(total, term) catch e { fail @mistake_at(start, e.message()) }
@@ -48,6 +50,8 @@ fn Parser.product(edit self) -> Fraction {
 
   var total = @signed_power(), follows_division = false
   loop {
+    invariant size.fits(total)  // The limits apply to each partial product too.
+
     next = @input.skip_to_token() else return total
     start = @input.offset()
     factor = if @input.eat("*") or @input.eat("·") or @input.eat("×") {
