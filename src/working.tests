@@ -43,6 +43,13 @@ test "a fraction that's already simple isn't solved for" {
   expect not shown("x/(x^2 + 1)").contains("Solve")
 }
 
+test "the denominator isn't factored if that would only repeat it" {
+  expect shown("1/x^2")
+    == "∫ 1/x^2 dx\n\n1. Integrate each piece\n   ∫ 1/x^2 dx = -1/x\n\nAnswer\n   ∫ 1/x^2 dx = -1/x + C\n"
+  expect not shown(each("1/(5x^2)", "(x^4 + x + 1)/(-2x^3)", "1/(2x + 4)")).contains("Factor")
+  expect shown(each("1/(x + 1)^2", "1/(x^2 + 1)", "1/(x^3 + x^2)")).contains("1. Factor")
+}
+
 test "unknowns are numbered when the letters run out" {
   expect shown("1/(x^20(x + 1))").contains("A_20/x^20 + A_21/(x + 1)")
 }

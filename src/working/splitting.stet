@@ -33,8 +33,10 @@ fn Working.divide(edit self, fraction: Fraction, parts: Decomposition) {
 
 fn Working.factor(edit self, denominator: Poly, parts: Decomposition) {
   factors = parts.proper.factors
-  is_single = factors.size == 1 and factors[0].power == 1
-  if is_single and denominator.degree() == 1 { return }
+
+  // There's nothing to show for a linear denominator, or for one such as 5x^2.
+  is_one_term = factors is [only] and only.base == Poly.of([1, 0])
+  if denominator.degree() == 1 or is_one_term { return }
 
   @step("Factor the denominator")
   factored = multiple(Ratio.whole(denominator.content()), @notation.factors(factors))
