@@ -6,8 +6,8 @@ import ./poly { Poly }
 import ./ratio { Ratio }
 import ./ratio_poly { RatioPoly }
 
-// A quadratic with its square completed is a multiple of u^2 + d or u^2 - d. Here u is linear with
-// a positive slope, and d is positive.
+// A quadratic with its square completed is a multiple of u^2 + d or u^2 - d. Here u is linear,
+// until a substitution is put back. Its leading coefficient is positive, and so is d.
 pub data Square { u: RatioPoly, d: Integer }
 
 // The √d in front of the last two lets every coefficient be rational.
@@ -59,6 +59,40 @@ pub fn Antiderivative.add(edit self, other: Antiderivative, factor: Ratio = Rati
   @fractions.retain(fraction => not fraction.top.is_zero())
   @terms.retain(term => not term.coefficient.is_zero())
 }
+
+// Puts `inner` in place of the variable.
+pub fn Antiderivative.compose(self, inner: Poly) -> Antiderivative {
+  Antiderivative {
+    fractions: @fractions.map(fraction => Piece {
+      top: fraction.top.compose(inner),
+      factors: fraction.factors.map(factor => compose_factor(factor, inner)),
+    }),
+    terms: @terms.map(term => term.compose(inner)),
+  }
+}
+
+// A base mustn't have a repeated factor, so (x^k)^n becomes a power of x.
+fn compose_factor(factor: Factor, inner: Poly) -> Factor {
+  base = factor.base.compose(inner)
+  if base == Poly.power_of_x(base.degree()) {
+    Factor { base: Poly.power_of_x(1), power: factor.power * base.degree() }
+  } else {
+    Factor { base, power: factor.power }
+  }
+}
+
+fn Term.compose(self, inner: Poly) -> Term {
+  match @function {
+    :log(p) => {
+      Factor { base, power } = compose_factor(Factor { base: p, power: 1 }, inner)
+      Term { coefficient: @coefficient.mul(Ratio.of(power)), function: :log(base) }
+    }
+    :arctan(square) => Term { ..self, function: :arctan(square.compose(inner)) }
+    :log_ratio(square) => Term { ..self, function: :log_ratio(square.compose(inner)) }
+  }
+}
+
+fn Square.compose(self, inner: Poly) -> Square { Square { u: @u.compose(inner), d: @d } }
 
 // This checks the integration, so it uses only the rules of differentiation.
 pub fn Antiderivative.derivative(self) -> List<Piece> {

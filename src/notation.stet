@@ -10,6 +10,7 @@ import ./piece { Piece }
 import ./poly { Poly }
 import ./ratio { Ratio }
 import ./ratio_poly { RatioPoly }
+import ./zeros { has_real_zero }
 
 pub data Notation { variable: Text }
 
@@ -121,7 +122,7 @@ pub fn Notation.antiderivative(self, function: Antiderivative) -> Text {
 fn Notation.term(self, term: Term) -> Text {
   match term.function {
     :log(p) => {
-      is_positive = p.degree() == 2 and p.discriminant().sign() < 0
+      is_positive = not has_real_zero(p)
       multiple(term.coefficient, if is_positive { "ln({@poly(p)})" } else { "ln|{@poly(p)}|" }, " ")
     }
     :arctan(Square { u, d }) =>

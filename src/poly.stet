@@ -40,6 +40,8 @@ pub fn Poly.of(coefficients: [Int]) -> Poly {
   Poly(coefficients.reversed().map(n => Integer.from_int(n)))
 }
 
+pub fn Poly.power_of_x(exponent: Size) -> Poly { Poly(List.filled(exponent, zero) + [copy one]) }
+
 pub fn Poly.is_zero(self) -> Bool { @coefficients.is_empty() }
 
 // The degree of the zero polynomial is -1.
@@ -144,6 +146,33 @@ pub fn Poly.value_at(self, x: Ratio) -> Ratio {
   }
 
   Ratio(top, bottom)
+}
+
+// Puts `inner` in place of x.
+pub fn Poly.compose(self, inner: Poly) -> Poly {
+  var total = Poly.constant(zero)
+  for coefficient in reverse @coefficients {
+    total = inner.mul(total).add(Poly.constant(coefficient))
+  }
+
+  total
+}
+
+// Returns the largest k for which this is a polynomial in x^k, or 0 if it's a constant.
+pub fn Poly.exponent_gcd(self) -> Int {
+  var common = 0
+  for power, coefficient in @coefficients {
+    if not coefficient.is_zero() { common = common.gcd(power) }
+  }
+
+  common
+}
+
+// Rewrites a polynomial in x^k as one in u, where u = x^k.
+pub fn Poly.in_terms_of_power(self, k: Int) -> Poly {
+  require k >= 1, @exponent_gcd() % k == 0
+
+  Poly(@coefficients.chunks(k).map(chunk => copy chunk[0]))
 }
 
 // Returns where a linear polynomial is zero.

@@ -47,3 +47,15 @@ test "a planted common factor is found" (a: [Int; 4], b: [Int; 3]) {
   next_to_f = f.add(Poly.of([1]))  // This has no factor in common with f.
   expect common.mul(f).gcd(common.mul(next_to_f)) == common.primitive()
 }
+
+test "a polynomial in x^k is rewritten in u, and u is put back" (coefficients: List<i8>) {
+  poly = Poly.of(coefficients.map(n => Int(n)))
+  k = each(1, 2, 5)
+  spread = poly.compose(Poly.power_of_x(k))
+  expect spread.value_at(Ratio.of(-2, 3)) == poly.value_at(Ratio.of(-2, 3).pow(k))
+  expect spread.exponent_gcd() == k * poly.exponent_gcd()
+  expect spread.in_terms_of_power(k) == poly
+}
+
+expect Poly.of([1, 0, -1]).compose(Poly.of([2, 3])) == Poly.of([4, 12, 8])
+expect Poly.of([1, 0, 1, 0, 0, 0, 7]).exponent_gcd() == 2

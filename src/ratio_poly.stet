@@ -35,6 +35,8 @@ pub fn RatioPoly.scale(self, factor: Ratio) -> RatioPoly {
 
 pub fn RatioPoly.mul(self, other: Poly) -> RatioPoly { RatioPoly(@top.mul(other), @bottom) }
 
+pub fn RatioPoly.compose(self, inner: Poly) -> RatioPoly { RatioPoly(@top.compose(inner), @bottom) }
+
 pub fn RatioPoly.derivative(self) -> RatioPoly { RatioPoly(@top.derivative(), @bottom) }
 
 // Returns the antiderivative that's 0 at 0.

@@ -7,10 +7,11 @@
 part proofs/zeros
 
 import big { Integer }
+import ./factor { factorize }
 import ./integers { Whole, one, zero }
 import ./limit { Limit, is_between, is_in_order, order_is_transitive, split_point }
 import ./poly { Poly, item }
-import ./ratio { Value }
+import ./ratio { Ratio, Value }
 
 // The value at top/bottom of the first `size` coefficients, times bottom^(size - 1).
 pub spec fn form(coefficients: [Integer], size: Int, top: Int, bottom: Int) -> Int {
@@ -106,6 +107,18 @@ pub fn find(poly: Poly, low: Limit, high: Limit) -> List<Bracket> {
   }
 
   found
+}
+
+// The polynomial mustn't be a constant.
+pub fn has_real_zero(poly: Poly) -> Bool {
+  if poly.degree() % 2 == 1 { return true }
+  if poly.degree() == 2 { return poly.discriminant().sign() >= 0 }
+
+  // A polynomial in x^k is far quicker to search in u = x^k, over the values that u can take.
+  k = poly.exponent_gcd()
+  low: Limit = if k % 2 == 0 { :finite(Ratio.of(0)) } else { :minus_infinity }
+  factors = factorize(poly.in_terms_of_power(k)).factors()
+  factors.any(factor => not find(factor.base, low, :infinity).is_empty())
 }
 
 pub fn sign_at(poly: Poly, limit: Limit) -> Int {

@@ -35,7 +35,7 @@ fn Working.factor(edit self, denominator: Poly, parts: Decomposition) {
   factors = parts.proper.factors
 
   // There's nothing to show for a linear denominator, or for one such as 5x^2.
-  is_one_term = factors is [only] and only.base == Poly.of([1, 0])
+  is_one_term = factors is [only] and only.base == Poly.power_of_x(1)
   if denominator.degree() == 1 or is_one_term { return }
 
   @step("Factor the denominator")
