@@ -5,6 +5,7 @@ import ./integers { exact_quotient, one }
 import ./limit { Limit }
 import ./piece { Piece }
 import ./ratio { Ratio }
+import ./zeros
 
 // Every ratio here is positive.
 pub type Constant =
@@ -121,8 +122,8 @@ fn term_at(term: Term, limit: Limit) -> Amount? {
       signed(u.value_at(x).sign(), :log_ratio(u.value_at(x).abs(), d))
     (:log_ratio(_), _) => none
     (:arctan(Square { u, d }), :finite(x)) => arctan_at(u.value_at(x), d)
-    (:arctan(Square { d, .. }), _) => Amount {
-      coefficient: Ratio.of(limit.top().sign(), 2),
+    (:arctan(Square { u, d }), _) => Amount {
+      coefficient: Ratio.of(zeros.sign_at(u.top, limit), 2),
       constant: :pi(d),
     }
   }

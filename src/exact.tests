@@ -1,5 +1,6 @@
 import ./integrate { integrate }
 import ./notation { exact_value }
+import ./poly { Poly }
 import ./samples { fraction_of }
 
 fn at(x: Int) -> Limit { :finite(Ratio.of(x)) }
@@ -30,4 +31,11 @@ test "an infinite limit takes the value that's approached" {
   expect between("1/(x^3 + 1)", at(0), :infinity) == "2π√3/9"
   expect between("1/(x(2x + 1))", at(1), :infinity) == "ln(3/2)"
   expect between("1/x^2", :minus_infinity, at(-2)) == "1/2"
+}
+
+test "an even power of x rises at both ends, and an odd one doesn't" {
+  arctan = integrate(fraction_of("1/(x^2 + 1)")).solved
+  expect exact_value(value_at(arctan.compose(Poly.power_of_x(2)), :minus_infinity)) == "π/2"
+  expect exact_value(value_at(arctan.compose(Poly.power_of_x(3)), :minus_infinity)) == "-π/2"
+  expect exact_value(value_at(arctan.compose(Poly.power_of_x(each(2, 3))), :infinity)) == "π/2"
 }

@@ -97,11 +97,12 @@ fn as_area(function: Function, limit: Limit) -> (Integer, Area) {
   }
 }
 
-// Returns the top and bottom of u. The bottom is 0 at infinity, so that needs no case of its own.
+// Returns the top and bottom of u. At infinity, the bottom is 0 and only the leading term is left.
 fn u_at(square: Square, limit: Limit) -> (Integer, Integer) {
   u = square.u
-  top = u.top.coefficient(1).mul(limit.top()).add(u.top.coefficient(0).mul(limit.bottom()))
-  (top, u.bottom.mul(limit.bottom()))
+  :finite(x) = limit else return (u.top.leading().mul(limit.top().pow(u.degree())), copy zero)
+  value = u.value_at(x)
+  (value.top, value.bottom)
 }
 
 // Returns the area times 2^bits, by Borchardt's method. Each pair of means halves the angle, and

@@ -1,6 +1,7 @@
 import ./decimal
 import ./exact { Amount, Constant }
 import ./integrate { integrate }
+import ./poly { Poly }
 import ./samples { fraction_of }
 
 fn at(top: Int, bottom: Int = 1) -> Limit { :finite(Ratio.of(top, bottom)) }
@@ -32,6 +33,16 @@ test "a value from a table is accepted, and isn't if a term is slightly off or t
     slip = Amount { ..amount, coefficient: Ratio.of(1, 10).pow(29) }
     expect not accepts(text, from, to, amounts + [slip])
   }
+}
+
+test "a function of x^k is checked at negative limits, where k decides the sign" {
+  k = each(2, 3)
+  function = integrate(fraction_of("1/(x^2 + 1)")).solved.compose(Poly.power_of_x(k))
+  quarters = each(1, -1)
+  value = Exact([times(quarters, 4, :pi(one))])
+  is_right = quarters == if k == 2 { -1 } else { 1 }
+  expect confirms(function, :minus_infinity, at(-1), value, decimal.approximate(value)) == is_right
+  expect confirms(function, at(-1), at(0), value, decimal.approximate(value)) == is_right
 }
 
 test "the rational part has to be exact, however small it is" {
