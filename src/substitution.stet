@@ -16,11 +16,13 @@ pub type Integrand = expanded(Fraction) | factored(Piece)
 // The integral of `integrand` dx is that of `in_u` du.
 pub data Substitution { scope: Scope, integrand: Integrand, u: Poly, in_u: Fraction }
 
-// Takes a fraction in lowest terms, and its pieces. Returns none if they're all solved already.
-pub fn find(fraction: Fraction, parts: Decomposition) -> Substitution? {
+// Returns none if the pieces are all solved already, or if no substitution solves the rest.
+pub fn find(parts: Decomposition) -> Substitution? {
   piece = try parts.unsolved
   if parts.whole.is_zero() and by_denominator(:whole, parts.proper) is some(found) { return found }
-  by_power(:whole, :expanded(fraction))
+
+  in_lowest_terms = Fraction.of(parts.whole).add(parts.proper.fraction())
+  by_power(:whole, :expanded(in_lowest_terms))
     else by_denominator(:piece, piece)
     else by_power(:piece, :factored(piece))
 }

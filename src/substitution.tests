@@ -4,8 +4,7 @@ import ./samples { fraction_of }
 
 // Gives the scope, u and the fraction in u.
 fn chosen(text: Str) -> Text {
-  fraction = fraction_of(text).in_lowest_terms()
-  found = find(fraction, decompose(fraction)) else return "none"
+  found = find(decompose(fraction_of(text))) else return "none"
   u = Notation { variable: "x" }.poly(found.u)
   "{found.scope.name}, {u}, {Notation { variable: "u" }.fraction(found.in_u)}"
 }

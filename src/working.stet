@@ -1,5 +1,9 @@
 // Sets out a solution in numbered steps. The mathematics is done elsewhere.
-part working/splitting, working/integrating, working/evaluating, working/answer
+part working/splitting
+part working/integrating
+part working/substituting
+part working/evaluating
+part working/answer
 
 import ./decimal
 import ./decompose { Decomposition, Simple }
@@ -8,29 +12,31 @@ import ./exact { Exact }
 import ./factor { Factor, product }
 import ./fraction { Fraction }
 import ./integers { one }
-import ./integrate { Integral, Reduction, Step, integrate }
+import ./integrate { Integral, Reduction, Step }
 import ./limit { Limit }
 import ./notation { Notation, exact_value, grouped, multiple, raised, sum }
 import ./piece { Piece }
 import ./poly { Poly }
 import ./ratio { Ratio }
 import ./ratio_poly { RatioPoly }
+import ./solution { Solution, Substituted, solve }
+import ./substitution { Substitution }
 import ./zeros
 
 type Working {
   notation: Notation,
   text: Text,
   steps: Int = 0,
-  letters: List<Text> = [],  // These have been used for unknowns.
+  letters: List<Text> = [],  // These have been used for unknowns, in either variable.
 }
 
-pub fn indefinite(given: Fraction, variable: Str) -> Text {
+pub fn indefinite(given: Fraction, variable: Str, may_substitute: Bool = false) -> Text {
   // The working ends with the answer for the integral that passed its checks.
-  claim if integrate(given) returns integral {
+  claim if solve(given, may_substitute) returns found {
     ["C", "K"].any(
       constant => result.ends_with(
         heading
-          + indefinite_answer(problem_text(given, variable, none), integral, variable, constant)
+          + indefinite_answer(problem_text(given, variable, none), found, variable, constant)
           + "\n"
       )
     )
@@ -40,12 +46,11 @@ pub fn indefinite(given: Fraction, variable: Str) -> Text {
   var working = Working { notation: Notation { variable }, text: "{problem}\n" }
   working.cancel(given)
 
-  integral = integrate(given)
-  working.split(given.in_lowest_terms(), integral.parts)
-  working.integrate(integral)
+  found = solve(given, may_substitute)
+  working.work_out(given.in_lowest_terms(), found)
 
   constant = if working.letters.has("C") { "K" } else { "C" }
-  "{working.text}{heading}{indefinite_answer(problem, integral, variable, constant)}\n"
+  "{working.text}{heading}{indefinite_answer(problem, found, variable, constant)}\n"
 }
 
 pub fn definite(given: Fraction, variable: Str, limits: Limits) -> Text {
@@ -81,6 +86,15 @@ pub fn definite(given: Fraction, variable: Str, limits: Limits) -> Text {
   }
 
   "{working.text}{heading}{definite_answer(problem, outcome, variable, limits)}\n"
+}
+
+fn Working.work_out(edit self, fraction: Fraction, found: Solution) {
+  if found.substituted?.substitution.scope != :whole {
+    @split(fraction, found.integral.parts)
+    @integrate(found.integral, will_substitute: found.substituted is not none)
+  }
+
+  if found.substituted is some(substituted) { @substitute(substituted) }
 }
 
 fn Working.step(edit self, title: Str) {

@@ -113,3 +113,51 @@ test "a letter that was an unknown never stands for anything else" {
     expect capitals(solving).filter(letter => later.has(letter)) == []
   }
 }
+
+fn substituted(text: Str) -> Text { indefinite(fraction_of(text), "x", may_substitute: true) }
+
+test "a substitution for the whole fraction comes after canceling, in place of splitting" {
+  expect substituted("(2x^4 + x)/(x^2(x^3 + 2))") == """
+    ∫ (2x^4 + x)/(x^5 + 2x^2) dx
+
+    1. Cancel the common factor x
+       (2x^4 + x)/(x^5 + 2x^2) = (2x^3 + 1)/(x^4 + 2x)
+
+    2. Substitute u = x^4 + 2x
+       du = (4x^3 + 2) dx, so ∫ (2x^3 + 1)/(x^4 + 2x) dx = ∫ 1/(2u) du
+
+    3. Integrate each piece
+       ∫ 1/(2u) du = (1/2) ln|u|
+
+    4. Put back u = x^4 + 2x
+       ∫ (2x^3 + 1)/(x^4 + 2x) dx = (1/2) ln|x^4 + 2x|
+
+    Answer
+       ∫ (2x^4 + x)/(x^5 + 2x^2) dx = (1/2) ln|x^4 + 2x| + C
+
+    """
+}
+
+test "a substitution for the piece follows the other pieces, and the answer has them all" {
+  working = substituted("1 + x^2/(x^3 + 2)^2")
+  expect working.contains("""
+    3. Integrate each piece
+       ∫ 1 dx = x
+       ∫ x^2/(x^3 + 2)^2 dx needs a substitution.
+
+    4. Substitute u = x^3 + 2
+       du = 3x^2 dx, so ∫ x^2/(x^3 + 2)^2 dx = ∫ 1/(3u^2) du
+    """)
+  expect working.ends_with(" dx = x - 1/(3(x^3 + 2)) + C\n")
+}
+
+test "the constant is K if C was an unknown in either variable" {
+  // Here it's one in x, and the later unknowns in u start again from A and stop short of it.
+  in_x = substituted("1/(x + 1) + x^2/((x^3 + 2)(x^3 + 3))")
+  expect in_x.contains(" = A/(u + 2) + B/(u + 3)\n") and in_x.ends_with(" + K\n")
+
+  expect substituted("1/(x(x^4 + 1)^2)").ends_with(" + K\n")
+
+  // Splitting this in x would have used C, but isn't shown.
+  expect substituted("1/(x(x^4 + 1))").ends_with(" dx = ln|x| - (1/4) ln(x^4 + 1) + C\n")
+}

@@ -14,22 +14,22 @@ spec fn leading(term: Str) -> [u8] {
   if term is "" | "0" { "" } else { term + " + " }
 }
 
-fn indefinite_answer(problem: Str, integral: Integral, variable: Str, constant: Str) -> Text {
+fn indefinite_answer(problem: Str, found: Solution, variable: Str, constant: Str) -> Text {
   require constant is "C" | "K"
 
   // It gives the antiderivative that was checked. An unsolved piece stays after that as an
   // integral, and is marked.
   claim {
-    checked = Notation { variable }.antiderivative(integral.solved)
+    checked = Notation { variable }.antiderivative(found.solved)
     result
-      == problem + " = " + leading(checked) + match integral.parts.unsolved {
+      == problem + " = " + leading(checked) + match found.unsolved {
         none => constant
         some(piece) => remaining(piece, variable, none) + " + " + constant + mark(piece, variable)
       }
   }
 
-  solved = Notation { variable }.antiderivative(integral.solved)
-  piece = integral.parts.unsolved else return "{problem} = {sum([solved, constant])}"
+  solved = Notation { variable }.antiderivative(found.solved)
+  piece = found.unsolved else return "{problem} = {sum([solved, constant])}"
   both = sum([solved, remaining(piece, variable, none)])
   "{problem} = {both} + {constant}{unsolved_note(piece, variable)}"
 }

@@ -1,7 +1,7 @@
 // The steps that lead from the pieces to their integrals.
 part of working
 
-fn Working.integrate(edit self, integral: Integral) {
+fn Working.integrate(edit self, integral: Integral, will_substitute: Bool = false) {
   parts = integral.parts
   if parts.whole.is_zero() and integral.of_simple.is_empty() { return }
 
@@ -29,7 +29,8 @@ fn Working.integrate(edit self, integral: Integral) {
   }
 
   if parts.unsolved is some(unsolved) {
-    @line("{@integral(@notation.piece(unsolved))} stays unsolved.")
+    fate = if will_substitute { "needs a substitution" } else { "stays unsolved" }
+    @line("{@integral(@notation.piece(unsolved))} {fate}.")
   }
 }
 

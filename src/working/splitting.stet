@@ -57,14 +57,15 @@ fn Working.factor(edit self, denominator: Poly, parts: Decomposition) {
 
 // Writes the pieces with letters for their numerators.
 fn Working.set_up(edit self, proper: Piece, pieces: [Piece]) -> List<Unknown> {
-  @letters = unknown_names(pieces.sum(piece => unknown_count(piece)))
+  names = unknown_names(pieces.sum(piece => unknown_count(piece)))
+  @letters.extend(names)
   var unknowns = List<Unknown>(), forms = List<Text>(), cleared = List<Text>()
   for piece in pieces {
     others = factors_beside(piece, proper)
     multiplier = product(others).scale(proper.top.bottom)
     var terms = List<Text>()
     for power in reverse 0..unknown_count(piece) {
-      name = @letters[unknowns.size]
+      name = names[unknowns.size]
       terms.push(name + raised(@notation.variable, power))
       unknowns.push(Unknown {
         name,

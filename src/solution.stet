@@ -1,0 +1,68 @@
+// Finishes an integral by substitution, where that's needed, allowed and works.
+import ./antiderivative { Antiderivative }
+import ./fraction { Fraction }
+import ./integrate { Integral, integrate }
+import ./piece { Piece, adds_up, is_sum_of }
+import ./substitution { Substitution }
+
+pub data Substituted {
+  substitution: Substitution,
+  integral: Integral,        // This is in u.
+  put_back: Antiderivative,  // This is the same in x.
+}
+
+// The answer is `solved`, plus the integral of any unsolved piece.
+pub type Solution {
+  pub readonly integral: Integral,  // This is as far as splitting gets in x.
+  pub readonly substituted: Substituted? = none,
+  pub readonly solved: Antiderivative,
+  pub readonly unsolved: Piece? = none,
+}
+
+pub fn Solution.derivative(self) -> List<Piece> {
+  var pieces = @solved.derivative()
+  if @unsolved is some(unsolved) { pieces.push(unsolved) }
+  pieces
+}
+
+pub fn solve(given: Fraction, may_substitute: Bool) -> Solution {
+  claim is_sum_of(given, result.integral.parts.pieces()) and result.integral.parts.is_fully_split()
+  claim is_sum_of(given, result.derivative())
+
+  finish(given, integrate(given), may_substitute)
+}
+
+// Takes the integral of `given`, as far as splitting got.
+pub fn finish(given: Fraction, take integral: Integral, may_substitute: Bool) -> Solution {
+  claim result.integral == old integral
+  claim if is_sum_of(given, (old integral).derivative()) { is_sum_of(given, result.derivative()) }
+
+  // An unsolved piece only goes away by a substitution that was asked for, and that left nothing
+  // unsolved in u.
+  claim match result.substituted {
+    none => result.unsolved == result.integral.parts.unsolved
+    some(used) =>
+      may_substitute and result.unsolved is none and used.integral.parts.unsolved is none
+  }
+
+  found = if may_substitute { substitution.find(integral.parts) } else { none }
+  chosen = found
+    else return Solution { solved: integral.solved, unsolved: integral.parts.unsolved, integral }
+
+  substituted = carry_out(chosen)
+  var solved = match substituted.substitution.scope {
+    :whole => Antiderivative()
+    :piece => copy integral.solved
+  }
+
+  solved.add(substituted.put_back)
+  solution = Solution { integral, substituted, solved }
+  if not adds_up(solution.derivative(), given) { panic("putting back keeps the derivative") }
+  solution
+}
+
+fn carry_out(take chosen: Substitution) -> Substituted {
+  integral = integrate(chosen.in_u)
+  if integral.parts.unsolved is not none { panic("the fraction in u splits completely") }
+  Substituted { put_back: integral.solved.compose(chosen.u), substitution: chosen, integral }
+}
