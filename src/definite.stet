@@ -1,17 +1,19 @@
 // Decides whether a definite integral converges, and evaluates it only if it does.
 import ./coprime { are_coprime, share_no_zero }
+import ./antiderivative { Antiderivative }
 import ./decimal
 import ./decompose { Decomposition }
 import ./exact { Exact, value_at }
 import ./factor { Factor, factorize }
 import ./fraction { Fraction }
 import ./growth { dies_away, has_thick_tails, has_thin_tails }
-import ./integrate { Integral, integrate }
+import ./integrate { integrate }
 import ./limit { Limit, nothing_is_between_reversed }
 import ./piece { Piece, is_sum_of }
 import ./poly { Poly }
 import ./ratio { Ratio }
 import ./recheck
+import ./solution { Solution, finish }
 import ./zeros { Bracket, avoids_zero }
 
 // The limits may be in either order.
@@ -60,7 +62,7 @@ pub data ZeroCheck {
 
 pub data Convergent {
   zero_check: ZeroCheck,
-  integral: Integral,
+  solution: Solution,
 
   // This is none if the solved and unsolved pieces only converge when they're taken together.
   evaluation: Evaluation?,
@@ -69,8 +71,8 @@ pub data Convergent {
 // These are values of the solved part of the integral.
 pub data Evaluation { at_from: Exact, at_to: Exact, difference: Exact, approximation: Ratio }
 
-pub fn Evaluation.is_confirmed(self, integral: Integral, limits: Limits) -> Bool {
-  recheck.confirms(integral.solved, limits.from, limits.to, @difference, @approximation)
+pub fn Evaluation.is_confirmed(self, solved: Antiderivative, limits: Limits) -> Bool {
+  recheck.confirms(solved, limits.from, limits.to, @difference, @approximation)
 }
 
 // This names both orders, so that it doesn't depend on the code that puts the limits in order.
@@ -95,12 +97,12 @@ pub spec fn are_poles(poles: [Zero], piece: Piece, limits: Limits) -> Bool {
   }
 }
 
-pub fn examine(given: Fraction, limits: Limits) -> Outcome {
+pub fn examine(given: Fraction, limits: Limits, may_substitute: Bool = false) -> Outcome {
   // An integral only gets a value if the function is a polynomial plus a fraction whose denominator
   // is never zero between the limits, even at an irrational number.
   claim if result is :converges(found) {
-    is_sum_of(given, found.integral.parts.whole_and_proper())
-      and have_no_zero(found.integral.parts.proper.factors, limits)
+    is_sum_of(given, found.solution.integral.parts.whole_and_proper())
+      and have_no_zero(found.solution.integral.parts.proper.factors, limits)
   }
 
   // It's only said to blow up if it really does, in each place that's reported.
@@ -118,17 +120,18 @@ pub fn examine(given: Fraction, limits: Limits) -> Outcome {
   // A value comes from an antiderivative that passed its check, and was worked out in two ways.
   // It's only left out if an unsolved piece, on its own, would diverge at an infinite limit.
   claim if result is :converges(found) {
-    is_sum_of(given, found.integral.derivative()) and match found.evaluation {
-      some(evaluation) => evaluation.is_confirmed(found.integral, limits)
+    is_sum_of(given, found.solution.derivative()) and match found.evaluation {
+      some(evaluation) => evaluation.is_confirmed(found.solution.solved, limits)
         and evaluation.approximation == decimal.approximate(evaluation.difference)
       none => not limits.are_finite()
-        and found.integral.parts.unsolved is some(piece)
+        and found.solution.unsolved is some(piece)
         and has_thick_tails(piece.fraction())
     }
   }
 
   claim if result is :converges(found) {
-    is_sum_of(given, found.integral.parts.pieces()) and found.integral.parts.is_fully_split()
+    is_sum_of(given, found.solution.integral.parts.pieces())
+      and found.solution.integral.parts.is_fully_split()
   }
 
   claim (result is :no_length)
@@ -148,12 +151,13 @@ pub fn examine(given: Fraction, limits: Limits) -> Outcome {
 
   if not limits.are_finite() and not dies_away(given) { return :diverges_at_infinity(zero_check) }
 
+  solution = finish(given, integral, may_substitute)
   is_tangled =
-    not limits.are_finite() and parts.unsolved is some(piece) and not dies_away(piece.fraction())
+    not limits.are_finite() and solution.unsolved is some(piece) and not dies_away(piece.fraction())
   :converges(Convergent {
     zero_check,
-    integral,
-    evaluation: if is_tangled { none } else { evaluate(integral, limits) },
+    solution,
+    evaluation: if is_tangled { none } else { evaluate(solution.solved, limits) },
   })
 }
 
@@ -185,14 +189,14 @@ fn zeros_of(factors: [Factor], limits: Limits) -> List<Zero> {
   })
 }
 
-fn evaluate(integral: Integral, limits: Limits) -> Evaluation {
-  claim result.is_confirmed(integral, limits)
+fn evaluate(solved: Antiderivative, limits: Limits) -> Evaluation {
+  claim result.is_confirmed(solved, limits)
   claim result.approximation == decimal.approximate(result.difference)
 
-  at_from = value_at(integral.solved, limits.from)
-  at_to = value_at(integral.solved, limits.to)
+  at_from = value_at(solved, limits.from)
+  at_to = value_at(solved, limits.to)
   difference = at_to.sub(at_from)
   found = Evaluation { at_from, at_to, difference, approximation: decimal.approximate(difference) }
-  if not found.is_confirmed(integral, limits) { panic("the value is the same by both methods") }
+  if not found.is_confirmed(solved, limits) { panic("the value is the same by both methods") }
   found
 }

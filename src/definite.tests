@@ -92,3 +92,10 @@ test "values pass their check, and add up across neighboring intervals" (
   both = value(sample, a, c) else panic("each part converges")
   expect first.add(second).sub(both).abs().sub(Ratio.of(1, 10).pow(30)).sign() < 0
 }
+
+test "a substitution doesn't change whether it diverges" (sample: Sample, from: End, to: End) {
+  limits = Limits { from: from.limit(), to: to.limit() }
+  without = examine(sample.fraction(), limits)
+  allowed = examine(sample.fraction(), limits, may_substitute: true)
+  expect if without is :converges(_) { allowed is :converges(_) } else { allowed == without }
+}

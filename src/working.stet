@@ -53,9 +53,14 @@ pub fn indefinite(given: Fraction, variable: Str, may_substitute: Bool = false) 
   "{working.text}{heading}{indefinite_answer(problem, found, variable, constant)}\n"
 }
 
-pub fn definite(given: Fraction, variable: Str, limits: Limits) -> Text {
+pub fn definite(
+  given: Fraction,
+  variable: Str,
+  limits: Limits,
+  may_substitute: Bool = false,
+) -> Text {
   // The working ends with the answer for what `examine` found.
-  claim if examine(given, limits) returns outcome {
+  claim if examine(given, limits, may_substitute) returns outcome {
     result.ends_with(
       heading
         + definite_answer(problem_text(given, variable, limits), outcome, variable, limits)
@@ -68,7 +73,7 @@ pub fn definite(given: Fraction, variable: Str, limits: Limits) -> Text {
   working.cancel(given)
 
   fraction = given.in_lowest_terms()
-  outcome = examine(given, limits)
+  outcome = examine(given, limits, may_substitute)
   match outcome {
     :no_length => {}
     :diverges_at(poles) => working.check_finds_poles(fraction, poles)
@@ -79,8 +84,7 @@ pub fn definite(given: Fraction, variable: Str, limits: Limits) -> Text {
     :converges(found) => {
       working.check_passes(fraction, found.zero_check, limits)
       if not limits.are_finite() { working.check_infinity(fraction, converges: true) }
-      working.split(fraction, found.integral.parts)
-      working.integrate(found.integral)
+      working.work_out(fraction, found.solution)
       working.evaluate(found, limits)
     }
   }

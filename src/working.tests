@@ -161,3 +161,26 @@ test "the constant is K if C was an unknown in either variable" {
   // Splitting this in x would have used C, but isn't shown.
   expect substituted("1/(x(x^4 + 1))").ends_with(" dx = ln|x| - (1/4) ln(x^4 + 1) + C\n")
 }
+
+fn substituted_between(text: Str, take from: Limit, take to: Limit) -> Text {
+  definite(fraction_of(text), "x", Limits { from, to }, may_substitute: true)
+}
+
+fn at(x: Int) -> Limit { :finite(Ratio.of(x)) }
+
+test "after a substitution, limits may be reversed, negative or infinite" {
+  expect substituted_between("x/(x^4 + 1)", at(0), at(-1)).ends_with(" = π/8 ≈ 0.3926990817\n")
+  expect substituted_between("x/(x^4 + 1)", :minus_infinity, :infinity).ends_with(" dx = 0\n")
+  expect substituted_between("x^2/(x^6 + 1)", :infinity, :minus_infinity)
+    .ends_with(" dx = -π/3 ≈ -1.0471975512\n")
+  expect substituted_between("1/(x(x^3 + 2))", :minus_infinity, at(-2))
+    .ends_with(" dx = (1/3) ln(2) - (1/6) ln(3) ≈ 0.0479470121\n")
+  expect substituted_between("x/(x^4 - 2)", at(-2), :minus_infinity)
+    .ends_with(" dx = -(√2/8) ln|(4 - √2)/(4 + √2)| ≈ 0.1306376143\n")
+}
+
+test "the antiderivative is I if F was an unknown in either variable" {
+  in_x = substituted_between("1/(x + 1) + x^2/((x^3 + 2)(x^3 + 3))", at(0), at(1))
+  in_u = substituted_between("1/(x(x^4 + 1)^5)", at(1), at(2))
+  expect in_x.contains("\n   I(1) - I(0) = ") and in_u.contains("\n   I(2) - I(1) = ")
+}

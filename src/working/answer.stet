@@ -44,7 +44,7 @@ fn definite_answer(problem: Str, outcome: Outcome, variable: Str, limits: Limits
 
   // An unsolved piece is marked. It stays as an integral, after the value of the rest and with no
   // decimal, unless the whole problem does.
-  claim if outcome is :converges(found) and found.integral.parts.unsolved is some(piece) {
+  claim if outcome is :converges(found) and found.solution.unsolved is some(piece) {
     result == match found.evaluation {
       none => problem + not_separately + mark(piece, variable)
       some(evaluation) => problem
@@ -57,7 +57,7 @@ fn definite_answer(problem: Str, outcome: Outcome, variable: Str, limits: Limits
 
   // Otherwise it gives the value that was checked.
   claim if outcome is :converges(found)
-      and found.integral.parts.unsolved is none
+      and found.solution.unsolved is none
       and found.evaluation is some(evaluation) {
     exactly = problem + " = " + exact_value(evaluation.difference)
     result == exactly or result == exactly + " ≈ " + decimal.of_ratio(evaluation.approximation)
@@ -75,7 +75,7 @@ fn definite_answer(problem: Str, outcome: Outcome, variable: Str, limits: Limits
 const not_separately = " converges, but its solved and unsolved pieces don't converge separately."
 
 fn convergent_answer(problem: Str, found: Convergent, variable: Str, limits: Limits) -> Text {
-  unsolved = found.integral.parts.unsolved
+  unsolved = found.solution.unsolved
   note = if unsolved is some(piece) { unsolved_note(piece, variable) } else { "" }
   evaluation = found.evaluation else return "{problem}{not_separately}{note}"
 
