@@ -13,6 +13,7 @@ data Options {
   fraction: cli.AnyText,  // in quotes, such as "(3x + 1)/(x(x - 1)^2)"
   from: cli.AnyText?,     // where a definite integral starts, such as 2, -0.5, 1/3 or -inf
   to: cli.AnyText?,       // where it ends
+  substitute: Bool,       // try to finish an UNSOLVED integral: u = g for g'/g^n, or else u = x^k
 }
 
 Options is cli.Cli {
@@ -44,19 +45,19 @@ fn solve(options: Options) -> Text {
   claim if succeeds { (options.from is none) == (options.to is none) }
   claim if succeeds {
     if options.from is none {
-      working.indefinite returned result
+      working.indefinite(may_substitute: options.substitute) returned result
     } else {
-      working.definite returned result
+      working.definite(may_substitute: options.substitute) returned result
     }
   }
 
   formula = read_formula("the fraction", options.fraction.text())
   variable = formula.variable else "x"
   match (options.from, options.to) {
-    (none, none) => working.indefinite(formula.fraction, variable)
+    (none, none) => working.indefinite(formula.fraction, variable, options.substitute)
     (some(from), some(to)) => {
       limits = Limits { from: read_limit("--from", from.text()), to: read_limit("--to", to.text()) }
-      working.definite(formula.fraction, variable, limits)
+      working.definite(formula.fraction, variable, limits, options.substitute)
     }
     else => fail Refusal { message: "a definite integral needs both --from and --to" }
   }
