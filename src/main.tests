@@ -147,6 +147,7 @@ test "limits may be decimals, fractions or infinite, and in either order" with s
 test "a definite integral keeps its unsolved part, and gets no decimal value" with scenarios {
   with_tool(() => {
     note = "\n   UNSOLVED: an integral remains, because x^3 + 2 couldn't be split."
+      + "\n   A substitution would solve it: add --substitute."
     expect answer("1/(x(x^3+2)) --from 1 --to 2")
       .ends_with(" dx = (1/2) ln(2) + ∫ from 1 to 2 of -x^2/(2(x^3 + 2)) dx{note}")
     expect answer("1/(x(x^3+2)) --from 1 --to inf").ends_with(
@@ -436,5 +437,40 @@ test "the size limits don't apply to the fraction in u" with scenarios {
     // The denominator in u has a coefficient of 10,001 digits.
     expect answer("x/(x^4+6*10^9999) --substitute")
       .ends_with(" arctan(x^2/(2{"0".repeat(4999)}√15)) + C")
+  })
+}
+
+test "without the option, an answer that it would solve gets a hint" with scenarios {
+  with_tool(() => {
+    expect run_command("x^2/(x^3+2)") == CommandResult {
+      stdout: """
+        ∫ x^2/(x^3 + 2) dx
+
+        1. Factor the denominator
+           x^3 + 2 can't be split: it has no linear or quadratic factor with rational coefficients.
+
+        Answer
+           ∫ x^2/(x^3 + 2) dx = ∫ x^2/(x^3 + 2) dx + C
+           UNSOLVED: an integral remains, because x^3 + 2 couldn't be split.
+           A substitution would solve it: add --substitute.
+
+        """,
+    }
+  })
+}
+
+test "where the option wouldn't help, there's no hint and it changes nothing" with scenarios {
+  arguments = each(
+    "x/(x^6+2)",
+    "1/(x^4+1) --from 0 --to 1",
+    "1/(x+1)-(x^2+1)/(x^3+2) --from 0 --to inf",
+    "x^2/(x^3+2) --from -2 --to 0",
+    "x^2/(x^3+2) --from 0 --to inf",
+    "x^2/(x^3+2) --from 1 --to 1",
+  )
+  with_tool(() => {
+    without = run_command(arguments)
+    expect without.exit_code == 0 and not without.stdout.contains("--substitute")
+    expect run_command("{arguments} --substitute") == without
   })
 }

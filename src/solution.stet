@@ -17,6 +17,7 @@ pub type Solution {
   pub readonly substituted: Substituted? = none,
   pub readonly solved: Antiderivative,
   pub readonly unsolved: Piece? = none,
+  pub readonly needs_option: Bool = false,  // A substitution would solve it, but wasn't allowed.
 }
 
 pub fn Solution.derivative(self) -> List<Piece> {
@@ -45,9 +46,12 @@ pub fn finish(given: Fraction, take integral: Integral, may_substitute: Bool) ->
       may_substitute and result.unsolved is none and used.integral.parts.unsolved is none
   }
 
-  found = if may_substitute { substitution.find(integral.parts) } else { none }
-  chosen = found
-    else return Solution { solved: integral.solved, unsolved: integral.parts.unsolved, integral }
+  found = substitution.find(integral.parts)
+  needs_option = found is not none and not may_substitute
+  chosen = (if may_substitute { found } else { none }) else {
+    unsolved = integral.parts.unsolved
+    return Solution { solved: integral.solved, unsolved, needs_option, integral }
+  }
 
   substituted = carry_out(chosen)
   var solved = match substituted.substitution.scope {

@@ -3,7 +3,7 @@ import ./samples { Sample, fraction_of }
 
 test "without permission, nothing is substituted" {
   found = solve(fraction_of("x^2/(x^3 + 2)"), may_substitute: false)
-  expect found.substituted is none and found.unsolved is not none
+  expect found.substituted is none and found.unsolved is not none and found.needs_option
 }
 
 // Returns u'f(u) for u = x^k, whose integral is that of f with x^k put in.

@@ -89,6 +89,7 @@ test "a denominator that can't be split stays visibly unsolved" {
   expect answer("1/(x(x^3 + 2))") == """
     ∫ 1/(x^4 + 2x) dx = (1/2) ln|x| + ∫ -x^2/(2(x^3 + 2)) dx + K
        UNSOLVED: an integral remains, because x^3 + 2 couldn't be split.
+       A substitution would solve it: add --substitute.
 
     """
 }

@@ -136,7 +136,9 @@ for _ in range(1000):
     try:
         answer, *notes = output.split("\nAnswer\n")[1].splitlines()
         kind = check(text, top, bottom, start, end, answer)
-        assert [note.split()[0] for note in notes] == ["UNSOLVED:"] * (kind in ["unsolved", "not separately"])
+        is_unsolved = kind in ["unsolved", "not separately"]
+        has_hint = is_unsolved and "UNSOLVED" not in run(text, "--from", typed_start, "--to", typed_end, "--substitute")
+        assert [note.split()[0] for note in notes] == ["UNSOLVED:"] * is_unsolved + ["A"] * has_hint
         checked[kind] += 1
     except Exception:
         print(text, typed_start, typed_end, output, sep="\n")

@@ -4,9 +4,12 @@ part of working
 
 const heading = "\nAnswer\n   "
 
-// This line follows an answer that has an unsolved piece.
-spec fn mark(piece: Piece, variable: Str) -> [u8] {
-  "\n   UNSOLVED: an integral remains, because " + bases_of(piece, variable) + " couldn't be split."
+// This follows an answer that has an unsolved piece.
+spec fn mark(piece: Piece, variable: Str, needs_option: Bool) -> [u8] {
+  "\n   UNSOLVED: an integral remains, because "
+    + bases_of(piece, variable)
+    + " couldn't be split."
+    + if needs_option { "\n   A substitution would solve it: add --substitute." } else { "" }
 }
 
 // This is how a sum starts. A first term of 0 is left out.
@@ -24,14 +27,17 @@ fn indefinite_answer(problem: Str, found: Solution, variable: Str, constant: Str
     result
       == problem + " = " + leading(checked) + match found.unsolved {
         none => constant
-        some(piece) => remaining(piece, variable, none) + " + " + constant + mark(piece, variable)
+        some(piece) => remaining(piece, variable, none)
+          + " + "
+          + constant
+          + mark(piece, variable, found.needs_option)
       }
   }
 
   solved = Notation { variable }.antiderivative(found.solved)
   piece = found.unsolved else return "{problem} = {sum([solved, constant])}"
   both = sum([solved, remaining(piece, variable, none)])
-  "{problem} = {both} + {constant}{unsolved_note(piece, variable)}"
+  "{problem} = {both} + {constant}{unsolved_note(piece, variable, found.needs_option)}"
 }
 
 fn definite_answer(problem: Str, outcome: Outcome, variable: Str, limits: Limits) -> Text {
@@ -46,12 +52,12 @@ fn definite_answer(problem: Str, outcome: Outcome, variable: Str, limits: Limits
   // decimal, unless the whole problem does.
   claim if outcome is :converges(found) and found.solution.unsolved is some(piece) {
     result == match found.evaluation {
-      none => problem + not_separately + mark(piece, variable)
+      none => problem + not_separately + mark(piece, variable, found.solution.needs_option)
       some(evaluation) => problem
         + " = "
         + leading(exact_value(evaluation.difference))
         + remaining(piece, variable, limits)
-        + mark(piece, variable)
+        + mark(piece, variable, found.solution.needs_option)
     }
   }
 
@@ -75,8 +81,8 @@ fn definite_answer(problem: Str, outcome: Outcome, variable: Str, limits: Limits
 const not_separately = " converges, but its solved and unsolved pieces don't converge separately."
 
 fn convergent_answer(problem: Str, found: Convergent, variable: Str, limits: Limits) -> Text {
-  unsolved = found.solution.unsolved
-  note = if unsolved is some(piece) { unsolved_note(piece, variable) } else { "" }
+  Solution { unsolved, needs_option, .. } = found.solution
+  note = if unsolved is some(piece) { unsolved_note(piece, variable, needs_option) } else { "" }
   evaluation = found.evaluation else return "{problem}{not_separately}{note}"
 
   value = exact_value(evaluation.difference)
@@ -95,8 +101,10 @@ fn remaining(unsolved: Piece, variable: Str, limits: Limits?) -> Text {
   integral_of(Notation { variable }.piece(unsolved), variable, limits)
 }
 
-fn unsolved_note(unsolved: Piece, variable: Str) -> Text {
-  "\n   UNSOLVED: an integral remains, because {bases_of(unsolved, variable)} couldn't be split."
+fn unsolved_note(unsolved: Piece, variable: Str, needs_option: Bool) -> Text {
+  bases = bases_of(unsolved, variable)
+  hint = if needs_option { "\n   A substitution would solve it: add --substitute." } else { "" }
+  "\n   UNSOLVED: an integral remains, because {bases} couldn't be split.{hint}"
 }
 
 fn bases_of(piece: Piece, variable: Str) -> Text {
