@@ -2,6 +2,18 @@
 from fractions import Fraction
 
 
+def add(p, q):
+    total = [a + b for a, b in zip([0] * (len(q) - len(p)) + p, [0] * (len(p) - len(q)) + q)]
+    while len(total) > 1 and total[0] == 0:
+        total = total[1:]
+    return total
+
+
+def spread(p, k):
+    """Puts x^k in place of x."""
+    return [p[i // k] if i % k == 0 else 0 for i in range((len(p) - 1) * k + 1)]
+
+
 def multiply(p, q):
     return [sum(a * q[k - i] for i, a in enumerate(p) if 0 <= k - i < len(q)) for k in range(len(p) + len(q) - 1)]
 
