@@ -12,6 +12,7 @@ from decimal import Decimal
 
 from polynomials import divide, gcd, multiply, written, zero_counter
 from program import function, number, run, stands_for
+from substitutable import draw_fraction
 
 INFINITY = Decimal("inf")
 checked = Counter()
@@ -145,3 +146,27 @@ for _ in range(1000):
         raise
 
 assert len(checked) == 7 and min(checked.values()) >= 10, checked
+
+checked.clear()
+for _ in range(1200):
+    text, top, bottom = draw_fraction(rng)
+    (start, typed_start), (end, typed_end) = draw_limit(), draw_limit()
+    if zero_counter(bottom)(-INFINITY, INFINITY) == 0 and rng.random() < 0.5:
+        (start, typed_start), (end, typed_end) = rng.sample([(-INFINITY, "-inf"), (INFINITY, "inf")], 2)
+    if start == end:
+        continue
+    arguments = [text, "--from", typed_start, "--to", typed_end]
+    without, output = run(*arguments), run(*arguments, "--substitute")
+    try:
+        kind = check(text, top, bottom, start, end, output.split("\nAnswer\n")[1].splitlines()[0])
+        if without.endswith("add --substitute.\n"):
+            assert kind in ["finite", "half line", "whole line"] and "UNSOLVED" not in output
+            checked["only together" if "don't converge separately" in without else kind] += 1
+        else:
+            assert output == without
+            checked["unchanged"] += 1
+    except Exception:
+        print(*arguments, output, sep="\n")
+        raise
+
+assert len(checked) == 5 and min(checked.values()) >= 10, checked

@@ -24,6 +24,12 @@ expect_answer 'UNSOLVED' "1/($cubic)"
 expect_answer 'UNSOLVED' '1/(x^1000 + x - 3)'
 expect_answer '≈ 3.1415926536' '10^1000/(x^2 + 10^2000)' --from -inf --to inf
 
+expect_answer 'arctan(x^2) + C' 'x/(x^4 + 1)^250' --substitute
+expect_answer '= ln(x^1000 + x + 1) + C' '(1000x^999 + 1)/(x^1000 + x + 1)' --substitute
+expect_answer '= -π/1000 ≈' 'x^499/(x^1000 + 1)' --from -inf --to 0 --substitute
+expect_answer 'add --substitute' "x^2/($cubic)"
+expect_answer 'ln|x^3 - 63| + C' "x^2/($cubic)" --substitute
+
 # The terms of this answer are huge, and all but cancel.
 expect_answer '≈ 0.9999200035' '10^480/(x^40(x + 1)^40)' --from 1000000 --to 1000001
 

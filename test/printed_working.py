@@ -9,6 +9,7 @@ from collections import Counter
 from decimal import Decimal
 
 from program import function, number, rounded, run
+from substitutable import draw_fraction
 
 # Each base, with its real roots.
 BASES = {
@@ -86,6 +87,21 @@ def check_infinite(output, given, has_pole):
         expect_close("infinity", antiderivative(-far if sign else far), number(value))
 
 
+def check_substitution(output):
+    before, definition, differential, in_u, after = re.fullmatch(
+        r"(.*)\. Substitute u = (.*?)\n(.*?)\n(.*)\. Put back u = \2\n(.*)", output, re.S).groups()
+    slope, old, new = map(function, re.fullmatch(
+        r"   du = (.*) dx, so ∫ (.*) dx = ∫ (.*) dx", re.sub(r"u(?! =)", "x", differential)).groups())
+    for x in POINTS:
+        expect_close("differential", slope(x), derivative(definition)(x))
+        expect_close("integrand", old(x), new(function(definition)(x)) * slope(x))
+
+    # Each variable has its own unknowns.
+    assert not re.search(r"\bd?x\b", in_u) and not re.search(r"\bd?u\b", after)
+    for part in [before, re.sub(r"(?<![a-zA-Z])(d|[A-Z]|)u\b", r"\1x", in_u), after]:
+        check_equations(part)
+
+
 rng = random.Random(1)
 for _ in range(300):
     bases = rng.sample(list(BASES), rng.randint(1, 3))
@@ -110,3 +126,16 @@ for _ in range(300):
         raise
 
 assert len(checked) == 9 and min(checked.values()) >= 50, checked
+
+checked.clear()
+for _ in range(200):
+    text, _, _ = draw_fraction(rng)
+    output = run(text, "--substitute")
+    try:
+        if "Substitute" in output:
+            check_substitution(output)
+    except Exception:
+        print(text, output, sep="\n")
+        raise
+
+assert len(checked) == 5 and min(checked.values()) >= 50, checked
