@@ -13,7 +13,7 @@ import ./piece { Piece, is_sum_of }
 import ./poly { Poly }
 import ./ratio { Ratio }
 import ./recheck
-import ./solution { Solution, finish }
+import ./solution { Solution, finish, solve }
 import ./zeros { Bracket, avoids_zero }
 
 // The limits may be in either order.
@@ -134,6 +134,8 @@ pub fn examine(given: Fraction, limits: Limits, may_substitute: Bool = false) ->
       and found.solution.integral.parts.is_fully_split()
   }
 
+  claim if result is :converges(found) { found.solution == solve(given, may_substitute) }
+
   claim (result is :no_length)
     == not (limits.from.is_before(limits.to) or limits.to.is_before(limits.from))
 
@@ -159,6 +161,14 @@ pub fn examine(given: Fraction, limits: Limits, may_substitute: Bool = false) ->
     solution,
     evaluation: if is_tangled { none } else { evaluate(solution.solved, limits) },
   })
+}
+
+pub proof fn substitution_keeps_divergence(given: Fraction, limits: Limits) {
+  claim if examine(given, limits, may_substitute: false) returns without {
+    if examine(given, limits, may_substitute: true) returns allowed {
+      if without is :converges(_) { allowed is :converges(_) } else { allowed == without }
+    }
+  }
 }
 
 fn poles_of(piece: Piece, limits: Limits) -> List<Zero> {

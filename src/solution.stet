@@ -70,3 +70,15 @@ fn carry_out(take chosen: Substitution) -> Substituted {
   if integral.parts.unsolved is not none { panic("the fraction in u splits completely") }
   Substituted { put_back: integral.solved.compose(chosen.u), substitution: chosen, integral }
 }
+
+pub proof fn hint_is_true(given: Fraction, integral: Integral) {
+  // The option is suggested just when it turns an unsolved answer into a solved one. Where it
+  // isn't suggested, it changes nothing.
+  claim if finish(given, integral, may_substitute: false) returns without {
+    if finish(given, integral, may_substitute: true) returns allowed {
+      without.needs_option == (without.unsolved is not none and allowed.unsolved is none)
+        and not allowed.needs_option
+        and (without.needs_option or allowed == without)
+    }
+  }
+}
