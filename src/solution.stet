@@ -30,6 +30,13 @@ pub fn solve(given: Fraction, may_substitute: Bool) -> Solution {
   claim is_sum_of(given, result.integral.parts.pieces()) and result.integral.parts.is_fully_split()
   claim is_sum_of(given, result.derivative())
 
+  // The fraction in u passes the same checks.
+  claim if result.substituted is some(used) {
+    is_sum_of(used.substitution.in_u, used.integral.parts.pieces())
+      and used.integral.parts.is_fully_split()
+      and is_sum_of(used.substitution.in_u, used.integral.derivative())
+  }
+
   finish(given, integrate(given), may_substitute)
 }
 
@@ -71,11 +78,11 @@ fn carry_out(take chosen: Substitution) -> Substituted {
   Substituted { put_back: integral.solved.compose(chosen.u), substitution: chosen, integral }
 }
 
-pub proof fn hint_is_true(given: Fraction, integral: Integral) {
+pub proof fn hint_is_true(given: Fraction) {
   // The option is suggested just when it turns an unsolved answer into a solved one. Where it
   // isn't suggested, it changes nothing.
-  claim if finish(given, integral, may_substitute: false) returns without {
-    if finish(given, integral, may_substitute: true) returns allowed {
+  claim if solve(given, may_substitute: false) returns without {
+    if solve(given, may_substitute: true) returns allowed {
       without.needs_option == (without.unsolved is not none and allowed.unsolved is none)
         and not allowed.needs_option
         and (without.needs_option or allowed == without)
