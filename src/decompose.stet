@@ -14,6 +14,7 @@ pub data Simple { top: RatioPoly, factor: Factor }
 pub fn Simple.piece(self) -> Piece { Piece { top: @top, factors: [@factor] } }
 
 pub type Decomposition {
+  pub readonly fraction: Fraction,  // This is what was split, in lowest terms.
   pub readonly whole: RatioPoly,
   pub readonly proper: Piece,  // This is what the whole part leaves, and what the rest add up to.
   pub readonly simple: List<Simple>,  // There's one for each power of a base, even if its top is 0.
@@ -100,6 +101,7 @@ fn split(fraction: Fraction) -> Decomposition {
   }
 
   Decomposition {
+    fraction,
     whole: division.quotient,
     proper: Piece { top: remainder, factors: factorization.factors() },
     simple,

@@ -56,6 +56,7 @@ test "the check refuses a simple piece that could be split further" {
 fn may_stay_unsolved(top: Str, base: Str) -> Bool {
   piece = over(top, base).piece()
   Decomposition {
+    fraction: piece.fraction(),
     whole: RatioPoly(Poly.of([])),
     proper: piece,
     simple: [],

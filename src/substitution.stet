@@ -20,11 +20,10 @@ pub data Substitution { scope: Scope, integrand: Integrand, u: Poly, in_u: Fract
 pub fn find(parts: Decomposition) -> Substitution? {
   piece = try parts.unsolved
   if parts.whole.is_zero() and by_denominator(:whole, parts.proper) is some(found) { return found }
+  if by_power(:whole, :expanded(parts.fraction)) is some(found) { return found }
 
-  in_lowest_terms = Fraction.of(parts.whole).add(parts.proper.fraction())
-  by_power(:whole, :expanded(in_lowest_terms))
-    else by_denominator(:piece, piece)
-    else by_power(:piece, :factored(piece))
+  if parts.whole.is_zero() and parts.simple.is_empty() { return none }  // The piece is all of it.
+  by_denominator(:piece, piece) else by_power(:piece, :factored(piece))
 }
 
 // Tries u = g, which turns a number times g'/g^n into that number over u^n.
@@ -54,7 +53,7 @@ fn by_power(scope: Scope, take integrand: Integrand) -> Substitution? {
 
   below = bottom.in_terms_of_power(k)
   if not factorize(below).unsplit.is_empty() { return none }
-  in_u = Fraction(top.in_terms_of_power(k), below.mul(Poly.of([k, 0]))).in_lowest_terms()
+  in_u = over_x(Fraction(top.in_terms_of_power(k), below.mul(Poly.of([k]))))
   Substitution { scope, integrand, u: Poly.power_of_x(k), in_u }
 }
 
@@ -65,12 +64,21 @@ fn Integrand.fraction(self) -> Fraction {
   }
 }
 
-// Keeps a fraction in lowest terms, without the cost of Euclid's algorithm.
+// These two keep a fraction in lowest terms, without the cost of Euclid's algorithm.
 fn times_x(fraction: Fraction) -> Fraction {
   x = Poly.power_of_x(1)
   if fraction.bottom.coefficient(0).is_zero() {
     Fraction(fraction.top, fraction.bottom.without_factor(x))
   } else {
     Fraction(fraction.top.mul(x), fraction.bottom)
+  }
+}
+
+fn over_x(fraction: Fraction) -> Fraction {
+  x = Poly.power_of_x(1)
+  if fraction.top.coefficient(0).is_zero() {
+    Fraction(fraction.top.without_factor(x), fraction.bottom)
+  } else {
+    Fraction(fraction.top, fraction.bottom.mul(x))
   }
 }
