@@ -1,10 +1,12 @@
 # Notes
 
 ## Open questions about the spec
-- **Does g stay unexpanded when n is 1?** Yes, so the step "Substitute" shows `x^2/(2x^3 + 4)` as
-  `x^2/(2(x^3 + 2))`. An unsolved piece is also shown there as it was in the step before.
-- **Does the logarithm of a ratio lose its bars if the ratio is always positive?** No. The ticket
-  only speaks of polynomials, so `ln|(2x^2 + 3 - √5)/(2x^2 + 3 + √5)|` keeps them.
+- **What does `--brief` print for an unsolved integral?** The ticket asks for the terms that were
+  found, with no integral signs or remarks. But that would put `C` in the key for `1/(x^4 + 1)`, and
+  `0` for its integral from 0 to 1, against rules 2, 4 and 5. So just these lines keep the integral
+  that remains, and end with `(UNSOLVED)`.
+- **Does `--brief` keep the hint?** Yes. It's a remark, but the ticket doesn't name rule 10. So the
+  line ends with `(UNSOLVED: add --substitute)` where that would solve it.
 
 ## Rules that must always hold
 1. The pieces add back to exactly the fraction that I typed.
@@ -20,6 +22,8 @@
 8. Every decimal is the true number, correctly rounded to the places shown.
 9. `--substitute` never changes whether an integral diverges.
 10. The hint to add `--substitute` appears exactly when that would solve the integral.
+11. With `--brief`, every exercise that's accepted prints exactly one line.
+12. The terms and the value on that line are the same as in the full working.
 
 ## Other rules
 - A denominator is split into linear and quadratic factors with rational coefficients. So `x^4 + 4`
@@ -38,10 +42,13 @@
   are "Substitute", the usual ones for the fraction in u, and "Put back". For the whole fraction they
   replace the splitting in my variable. For the unsolved piece they follow "Integrate each piece",
   which says that it "needs a substitution".
+- The step "Substitute" leaves g unexpanded even when n is 1, so it shows `x^2/(2x^3 + 4)` as
+  `x^2/(2(x^3 + 2))`. An unsolved piece is shown there as it was in the step before.
 - The new variable is u, or w if mine is u. A definite integral is still evaluated in mine, at the
   limits that I typed. The size limits don't apply to the fraction in u.
 - Putting back turns ln|x^k| into k ln|x|, and 1/u^n into one power of x. Nothing is factored again.
-  The logarithm of a polynomial has bars only if the polynomial has a real zero.
+  The logarithm of a polynomial has bars only if the polynomial has a real zero. The logarithm of a
+  ratio keeps them even if it's always positive, as in `ln|(2x^2 + 3 - √5)/(2x^2 + 3 + √5)|`.
 - An answer lists its fractions before its logarithms and inverse tangents, whichever piece they
   came from.
 - The step "Factor the denominator" is left out if it would only repeat itself, as in `x^2 = x^2`.
@@ -52,7 +59,8 @@
 - Factors have integer coefficients, as in `2x - 1`, with a positive leading one.
 - The constant of integration is C, or K if C was one of the unknowns. Likewise, the antiderivative
   is F(x) or I(x). With more than 20 unknowns, they're named A_1, A_2 and so on. The unknowns
-  start again from A after a substitution, and those of both variables count for K and I.
+  start again from A after a substitution, and those of both variables count for K and I. With
+  `--brief`, no unknowns are shown, so the constant is always C.
 - A square root is simplified by taking out the squares of primes below 10,000, and what's left if
   that's a square. It's exact either way.
 - Inverse tangents of the standard angles become multiples of π. Others aren't combined.
