@@ -34,10 +34,13 @@ fn indefinite_answer(problem: Str, found: Solution, variable: Str, constant: Str
       }
   }
 
+  "{problem} = {terms_text(found, variable, constant)}{unsolved_note(found, variable)}"
+}
+
+fn terms_text(found: Solution, variable: Str, constant: Str) -> Text {
   solved = Notation { variable }.antiderivative(found.solved)
-  piece = found.unsolved else return "{problem} = {sum([solved, constant])}"
-  both = sum([solved, remaining(piece, variable, none)])
-  "{problem} = {both} + {constant}{unsolved_note(piece, variable, found.needs_option)}"
+  piece = found.unsolved else return sum([solved, constant])
+  "{sum([solved, remaining(piece, variable, none)])} + {constant}"
 }
 
 fn definite_answer(problem: Str, outcome: Outcome, variable: Str, limits: Limits) -> Text {
@@ -81,17 +84,21 @@ fn definite_answer(problem: Str, outcome: Outcome, variable: Str, limits: Limits
 const not_separately = " converges, but its solved and unsolved pieces don't converge separately."
 
 fn convergent_answer(problem: Str, found: Convergent, variable: Str, limits: Limits) -> Text {
-  Solution { unsolved, needs_option, .. } = found.solution
-  note = if unsolved is some(piece) { unsolved_note(piece, variable, needs_option) } else { "" }
-  evaluation = found.evaluation else return "{problem}{not_separately}{note}"
+  note = unsolved_note(found.solution, variable)
+  value = value_text(found, variable, limits) else return "{problem}{not_separately}{note}"
+  "{problem} = {value}{note}"
+}
 
+// Returns none if the solved and unsolved pieces don't converge separately.
+fn value_text(found: Convergent, variable: Str, limits: Limits) -> Text? {
+  evaluation = try found.evaluation
   value = exact_value(evaluation.difference)
-  if unsolved is some(piece) {
-    "{problem} = {sum([value, remaining(piece, variable, limits)])}{note}"
+  if found.solution.unsolved is some(piece) {
+    sum([value, remaining(piece, variable, limits)])
   } else if evaluation.difference.is_whole() {
-    "{problem} = {value}"
+    value
   } else {
-    "{problem} = {value} ≈ {decimal.of_ratio(evaluation.approximation)}"
+    "{value} ≈ {decimal.of_ratio(evaluation.approximation)}"
   }
 }
 
@@ -101,9 +108,15 @@ fn remaining(unsolved: Piece, variable: Str, limits: Limits?) -> Text {
   integral_of(Notation { variable }.piece(unsolved), variable, limits)
 }
 
-fn unsolved_note(unsolved: Piece, variable: Str, needs_option: Bool) -> Text {
+fn unsolved_note(found: Solution, variable: Str) -> Text {
+  unsolved = found.unsolved else return ""
   bases = bases_of(unsolved, variable)
-  hint = if needs_option { "\n   A substitution would solve it: add --substitute." } else { "" }
+  hint = if found.needs_option {
+    "\n   A substitution would solve it: add --substitute."
+  } else {
+    ""
+  }
+
   "\n   UNSOLVED: an integral remains, because {bases} couldn't be split.{hint}"
 }
 
