@@ -14,6 +14,7 @@ data Options {
   from: cli.AnyText?,     // where a definite integral starts, such as 2, -0.5, 1/3 or -inf
   to: cli.AnyText?,       // where it ends
   substitute: Bool,       // try to finish an UNSOLVED integral: u = g for g'/g^n, or else u = x^k
+  brief: Bool,            // print only the result, on one line, for an answer key
 }
 
 Options is cli.Cli {
@@ -43,7 +44,7 @@ fn read_limit(name: Str, text: Str) -> Limit {
 fn solve(options: Options) -> Text {
   // A limit that was given is never ignored.
   claim if succeeds { (options.from is none) == (options.to is none) }
-  claim if succeeds {
+  claim if succeeds and not options.brief {
     if options.from is none {
       working.indefinite(may_substitute: options.substitute) returned result
     } else {
@@ -51,13 +52,29 @@ fn solve(options: Options) -> Text {
     }
   }
 
+  claim if succeeds and options.brief {
+    if options.from is none {
+      working.brief_indefinite(may_substitute: options.substitute) returned result
+    } else {
+      working.brief_definite(may_substitute: options.substitute) returned result
+    }
+  }
+
   formula = read_formula("the fraction", options.fraction.text())
   variable = formula.variable else "x"
   match (options.from, options.to) {
-    (none, none) => working.indefinite(formula.fraction, variable, options.substitute)
+    (none, none) => if options.brief {
+      working.brief_indefinite(formula.fraction, variable, options.substitute)
+    } else {
+      working.indefinite(formula.fraction, variable, options.substitute)
+    }
     (some(from), some(to)) => {
       limits = Limits { from: read_limit("--from", from.text()), to: read_limit("--to", to.text()) }
-      working.definite(formula.fraction, variable, limits, options.substitute)
+      if options.brief {
+        working.brief_definite(formula.fraction, variable, limits, options.substitute)
+      } else {
+        working.definite(formula.fraction, variable, limits, options.substitute)
+      }
     }
     else => fail Refusal { message: "a definite integral needs both --from and --to" }
   }

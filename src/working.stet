@@ -4,6 +4,7 @@ part working/integrating
 part working/substituting
 part working/evaluating
 part working/answer
+part working/brief
 
 import ./decimal
 import ./decompose { Decomposition, Simple }
