@@ -8,6 +8,8 @@ expect_answer() {
   shift
   "$PROGRAM" "$@" > out
   tail -n 2 out | grep -qF -- "$expected" || { echo "expected '$expected' for: $*"; exit 1; }
+  "$PROGRAM" "$@" --brief > out
+  [ "$(wc -l < out)" -eq 1 ] || { echo "expected one line for: $* --brief"; exit 1; }
 }
 
 linear=$(seq 1 100 | sed 's/.*/(x-&)/' | tr -d '\n')
