@@ -1,7 +1,27 @@
 // Just the result, on one line, for an answer key.
 part of working
 
+// This follows the result.
+spec fn line_end(found: Solution) -> [u8] {
+  match (found.unsolved, found.needs_option) {
+    (none, _) => "\n"
+    (some(_), false) => " (UNSOLVED)\n"
+    (some(_), true) => " (UNSOLVED: add --substitute)\n"
+  }
+}
+
 pub fn brief_indefinite(given: Fraction, variable: Str, may_substitute: Bool) -> Text {
+  // It gives the antiderivative that was checked. An unsolved piece stays after that as an
+  // integral, and is marked.
+  claim if solve(given, may_substitute) returns found {
+    checked = Notation { variable }.antiderivative(found.solved)
+    result
+      == leading(checked) + match found.unsolved {
+        none => "C\n"
+        some(piece) => remaining(piece, variable, none) + " + C" + line_end(found)
+      }
+  }
+
   found = solve(given, may_substitute)
   "{terms_text(found, variable, "C")}{unsolved_tag(found)}\n"
 }
@@ -12,6 +32,29 @@ pub fn brief_definite(
   limits: Limits,
   may_substitute: Bool,
 ) -> Text {
+  // A divergent integral gets no value, and an unsolved one is marked.
+  claim if examine(given, limits, may_substitute) returns outcome {
+    match outcome {
+      :no_length => result == "0\n"
+      :diverges_at(_) | :diverges_at_infinity(_) => result == "DIVERGES\n"
+      :converges(found) => match value_text(found, variable, limits) {
+        none => result == problem_text(given, variable, limits) + line_end(found.solution)
+        some(value) => result == value + line_end(found.solution)
+      }
+    }
+  }
+
+  // The line of a solved integral is all that follows the equals sign in the full answer.
+  claim if examine(given, limits, may_substitute) returns outcome {
+    if outcome is :converges(found) and found.solution.unsolved is none {
+      if problem_text(given, variable, limits) returns problem {
+        if definite_answer(problem, outcome, variable, limits) returns full {
+          full + "\n" == problem + " = " + result
+        }
+      }
+    }
+  }
+
   match examine(given, limits, may_substitute) {
     :no_length => "0\n"
     :diverges_at(_) | :diverges_at_infinity(_) => "DIVERGES\n"
@@ -23,8 +66,7 @@ pub fn brief_definite(
   }
 }
 
-// This is the one remark that's kept, so that a key never passes off part of an answer as all of
-// it.
+// This remark is kept, so that a key never passes off part of an answer as all of it.
 fn unsolved_tag(found: Solution) -> Str {
   if found.unsolved is none { return "" }
   if found.needs_option { " (UNSOLVED: add --substitute)" } else { " (UNSOLVED)" }
