@@ -1,4 +1,4 @@
-import ./samples { fraction_of }
+import ./samples { Sample, fraction_of }
 
 fn shown(text: Str) -> Text { indefinite(fraction_of(text), "x") }
 
@@ -184,4 +184,21 @@ test "the antiderivative is I if F was an unknown in either variable" {
   in_x = substituted_between("1/(x + 1) + x^2/((x^3 + 2)(x^3 + 3))", at(0), at(1))
   in_u = substituted_between("1/(x(x^4 + 1)^5)", at(1), at(2))
   expect in_x.contains("\n   I(1) - I(0) = ") and in_u.contains("\n   I(2) - I(1) = ")
+}
+
+test "a brief result is one line with no indent" (
+  sample: Sample,
+  from: i8,
+  to: i8?,
+  may_substitute: Bool,
+) {
+  given = sample.fraction()
+  limits = Limits { from: at(from), to: to.map(x => at(x)) else :infinity }
+  for output in [
+    brief_indefinite(given, "x", may_substitute),
+    brief_definite(given, "x", limits, may_substitute),
+  ] {
+    (line, rest) = output.cut('\n')
+    expect not line.is_empty() and line == line.trim() and rest == ""
+  }
 }
