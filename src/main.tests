@@ -176,6 +176,19 @@ test "a repeating decimal is refused, in the fraction or in a limit" with scenar
   })
 }
 
+test "a stacked fraction is refused" with scenarios {
+  with_tool(() => {
+    why =
+      "the text goes on after a line break. Type it on one line, with a fraction as (top)/(bottom)"
+    expect run_command("'1\nx^2+1' --brief") == refused("the fraction, column 2: {why}")
+    expect run_command("'x+1\n---\nx-1'") == refused("the fraction, column 4: {why}")
+    expect run_command("x --from '1\r-\r2' --to 1") == refused("--from, column 2: {why}")
+    expect run_command("x --from 0 --to '\n1 \r\n2' --substitute")
+      == refused("--to, column 4: {why}")
+    expect only_line("'\n x\r\n' --from '\n0' --to '2 \n\n' --brief") == "2"
+  })
+}
+
 test "a limit that's given twice is refused, even with the same value" with scenarios {
   option = each("--from", "--to")
   again = option + each(" ", "=") + each("-1", "2", "1")
