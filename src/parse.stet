@@ -17,9 +17,19 @@ type Parser { input: scan.Scanner, variable: Text? = none }
 
 const digits = ascii_set("0123456789")
 
+// Each line end has only blank space before it, or only blank space after it.
+spec fn is_on_one_line(text: Str) -> Bool {
+  every at in 0..text.size {
+    if text[at] is '\n' | '\r' {
+      (every i in 0..at { text[i].is_space() }) or (every i in at..text.size { text[i].is_space() })
+    }
+  }
+}
+
 pub fn formula(text: Str) -> Formula {
   // It's within the size limits, as is each sum, product, power and number that it's made from.
   claim if succeeds { size.fits(result.fraction) }
+  claim if succeeds { is_on_one_line(text) }
 
   // Text that's pasted from a document has this minus. It stays one character, for the columns.
   plain = text.replace("−", "-")

@@ -231,3 +231,42 @@ test "a factor beside any divisor is refused, and never guessed at" (x: i8) {
   if quotient.value is none { return }
   expect refusal(quotient.followed_by(draw(at, 2))).contains("is this part of the denominator?")
 }
+
+// Returns a text that's accepted.
+fn draw_text(depth: Int) -> Text {
+  loop {
+    typed = draw(Ratio.of(17), depth)
+    if typed.value is not none { return typed.text }
+  }
+}
+
+// Returns every way to cut the text in two, with the ends included.
+fn cuts(text: Str) -> List<(Text, Text)> {
+  var halves: List<(Text, Text)> = [("", text)], at = 0
+  for char in text.chars {
+    at += char.utf8_size()
+    halves.push((text[..at], text[at..]))
+  }
+
+  halves
+}
+
+// Expects a refusal at the first column of `rest`.
+fn expect_refused(before: Str, rest: Str, word: Str) {
+  text = before + rest
+  expect refusal(text).starts_with("{before.char_count() + 1}: ")
+  expect refusal(text).contains(word)
+}
+
+test "a line end is refused anywhere within a text, and changes nothing around it" (_: u8) {
+  blanks = ["", " ", "\t", " \u{c} "]
+  text = spelled(blanks) + draw_text(3) + spelled(blanks)
+  for (before, after) in cuts(text) {
+    rest = spelled(["\n", "\r", "\r\n", "\n \n"]) + after
+    if before.is_blank() or after.is_blank() {
+      expect formula(before + rest) == formula(text)
+    } else {
+      expect_refused(before, rest, "line")
+    }
+  }
+}
