@@ -17,7 +17,9 @@
    substitution too.
 5. A denominator that can't be split, in my variable or after a substitution, stays visibly unsolved
    in the answer. A linear or quadratic factor with rational coefficients is never left unsolved.
-6. Neither the fraction nor a limit that I type is silently read as something else.
+6. Neither the fraction nor a limit that I type is silently read as something else. Text from a
+   sheet is refused in each of the ways that README.md lists, wherever in the text it comes, and with
+   any options. There are no further guesses: other text is read as plain arithmetic.
 7. Input within the size limits is never refused as too large, and input beyond them is always refused.
 8. Every decimal is the true number, correctly rounded to the places shown.
 9. `--substitute` never changes whether an integral diverges.

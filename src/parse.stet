@@ -16,6 +16,7 @@ pub data Mistake { message: Text, column: Int }
 type Parser { input: scan.Scanner, variable: Text? = none }
 
 const digits = ascii_set("0123456789")
+const line_ends = ascii_set("\n\r")
 
 // Each line end has only blank space before it, or only blank space after it.
 spec fn is_on_one_line(text: Str) -> Bool {
@@ -31,12 +32,28 @@ pub fn formula(text: Str) -> Formula {
   claim if succeeds { size.fits(result.fraction) }
   claim if succeeds { is_on_one_line(text) }
 
+  check_one_line(text)
+
   // Text that's pasted from a document has this minus. It stays one character, for the columns.
   plain = text.replace("−", "-")
   var parser = Parser { input: scan.new(plain) }
   fraction = parser.sum() catch TooDeep(_) { fail parser.mistake("this is nested too deeply") }
   if parser.input.skip_to_token() is not none { fail parser.unexpected("an operator") }
   Formula { fraction, variable: parser.variable }
+}
+
+// The lines of a stacked fraction would be multiplied, or its bar read as minus signs.
+fn check_one_line(text: Str) {
+  claim succeeds == is_on_one_line(text)
+
+  start = text.size - text.trim_start().size
+  if text.trim().bytes.find_in(line_ends) is some(at) {
+    fail mistake_in(
+      text,
+      start + at,
+      "the text goes on after a line break. Type it on one line, with a fraction as (top)/(bottom)",
+    )
+  }
 }
 
 fn Parser.sum(edit self) -> Fraction {
@@ -213,5 +230,9 @@ fn Parser.unexpected(self, wanted: Str) -> Mistake {
 fn Parser.mistake(self, message: Str) -> Mistake { @mistake_at(@input.offset(), message) }
 
 fn Parser.mistake_at(self, offset: Size, message: Str) -> Mistake {
-  Mistake { message, column: @input.text.first_bytes(offset).char_count() + 1 }
+  mistake_in(@input.text, offset, message)
+}
+
+fn mistake_in(text: Str, offset: Size, message: Str) -> Mistake {
+  Mistake { message, column: text.first_bytes(offset).char_count() + 1 }
 }
