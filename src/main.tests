@@ -189,6 +189,19 @@ test "a stacked fraction is refused" with scenarios {
   })
 }
 
+test "a root without parentheses is refused" with scenarios {
+  with_tool(() => {
+    why = "this looks like a root, which can't be used. To divide, put the exponent in "
+      + "parentheses, as in ^(1)/2"
+    expect run_command("1/x^1/2 --from 0 --to 1 --brief")
+      == refused("the fraction, column 5: {why}")
+    expect run_command("1/(2x^2-1) --from '2^-1 / 2' --to 0") == refused("--from, column 4: {why}")
+    expect run_command("x --from 0 --to 2^1/2") == refused("--to, column 3: {why}")
+    expect only_line("x^3/2+x^(1)/2 --brief") == "x^4/8 + x^2/4 + C"
+    expect only_line("x^1/(x+1) --brief") == "x - ln|x + 1| + C"
+  })
+}
+
 test "a limit that's given twice is refused, even with the same value" with scenarios {
   option = each("--from", "--to")
   again = option + each(" ", "=") + each("-1", "2", "1")
