@@ -270,3 +270,23 @@ test "a line end is refused anywhere within a text, and changes nothing around i
     }
   }
 }
+
+test "a power is read as if it had parentheses, unless it looks like a root" (_: u8) {
+  (open, close) = sim.one_of([("", ""), ("(", ")"), ("3[x − ", "]^2"), ("1/", " + 1")])
+  base = spelled(["x", "2", "0.5", "(x + 1)"]) + spelled(["^", "**", " ^ "])
+  sign = spelled(["", "+", "-", "−", "- ", "--"])
+  operator = spelled(["/", " /", "/ ", " \t/  ", "*", " - "])
+  numbers = ["2", "1", "03", "2.5", ".5", "2^2"]
+  for exponent in ["1", "001", "0", "3", "10", "11"] {
+    for next in [spelled(numbers), spelled(["x", "(2)", "[x + 1]", "-2"])] {
+      after = operator + next + close
+      meant = formula("{open}({base}{sign}{exponent}){after}")
+      expect formula("{open}{base}({sign}{exponent}){after}") == meant
+      if exponent.to_int() == 1 and operator.trim() == "/" and numbers.has(next) {
+        expect_refused(open + base + sign, exponent + after, "root")
+      } else {
+        expect formula(open + base + sign + exponent + after) == meant
+      }
+    }
+  }
+}
