@@ -1,6 +1,9 @@
 # Notes
 
 ## Open questions about the spec
+- **Is `x^1/-2` a root?** An exponent of 1 or -1 is refused if "`/` and a number" follow it. A number
+  is taken to start with a digit or a point, since there are to be no further guesses. So `x^1/-2` and
+  `x^1/(2)` are divisions.
 - **What does `--brief` print for an unsolved integral?** The ticket asks for the terms that were
   found, with no integral signs or remarks. But that would put `C` in the key for `1/(x^4 + 1)`, and
   `0` for its integral from 0 to 1, against rules 2, 4 and 5. So just these lines keep the integral
@@ -68,6 +71,8 @@
 - Inverse tangents of the standard angles become multiples of π. Others aren't combined.
 - Only round parentheses with nothing but digits in them make a repeating decimal. `0.1[6]`,
   `0.1( 6 )` and `0.1 (6)` are products.
+- An exponent counts as 1 or -1 by its value, so `x**+01/2` is refused as a root. The column is where
+  its digits start.
 - A tiny number's true size decides its places, even if it rounds up to a power of ten. So
   0.0000009999996 is rounded at its 12th place, to 0.000001000000.
 - A shared number doesn't count towards the size limits, though a shared x does. Each step is

@@ -142,11 +142,26 @@ fn Parser.power(edit self) -> Fraction {
 
   exponent =
     read_exponent(written) else fail @mistake_at(exponent_start, TooLarge.exponent.message())
+
+  // x^3/2 is half of x^3, as in the answers, but nobody writes x^1/2 for half of x.
+  if exponent == 1 and not is_enclosed and starts_with_division_by_number(@input.rest) {
+    fail @mistake_at(
+      exponent_start,
+      "this looks like a root, which can't be used. To divide, put the exponent in "
+        + "parentheses, as in ^(1)/2",
+    )
+  }
+
   factor = if is_negative { @reciprocal(base, start) } else { base }
   size.raised(factor, exponent) catch e { fail @mistake_at(start, e.message()) }
 }
 
 fn read_exponent(written: Str) -> Exponent? { Exponent.of(try written.to_int()) }
+
+fn starts_with_division_by_number(text: Str) -> Bool {
+  var ahead = scan.new(text)
+  ahead.eat_token("/") and ahead.skip_to_token() is some('0'..='9' | '.')
+}
 
 fn Parser.atom(edit self) -> Fraction {
   claim if succeeds { size.fits(result) }

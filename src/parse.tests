@@ -159,10 +159,19 @@ fn draw_sum(left: Typed, operator: Char, right: Typed) -> Typed {
   Typed { text: left.text + sign + right.at_least(:product).text, binding: :sum, value }
 }
 
+// Returns true if the two would look like a root where they join.
+fn is_ambiguous(before: Str, factor: Str) -> Bool {
+  plain = before.replace(" ", "").replace("**", "^")
+  (plain.ends_with("^1/") or plain.ends_with("^-1/")) and factor[0] is '0'..='9' | '.'
+}
+
 fn draw_product(left: Typed, operator: Char, right: Typed) -> Typed {
   sign = spelled(if operator == '/' { ["/", " / "] } else { ["*", " * ", "·", " × "] })
+  before = left.at_least(:product).text + sign
+  factor = right.at_least(:signed)
   Typed {
-    text: left.at_least(:product).text + sign + right.at_least(:signed).text,
+    text: before
+      + (if is_ambiguous(before, factor.text) { factor.enclosed() } else { factor }).text,
     binding: :product,
     value: combined(left.value, operator, right.value),
     ends_with_divisor: operator == '/',
