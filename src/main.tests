@@ -202,6 +202,18 @@ test "a root without parentheses is refused" with scenarios {
   })
 }
 
+test "an exercise's number is refused, by its point" with scenarios {
+  with_tool(() => {
+    why = "a decimal point needs a digit right after it. Write a number as 2 or 2.0, and leave out "
+      + "an exercise's number"
+    expect run_command("'2. x/(x+1)'") == refused("the fraction, column 2: {why}")
+    expect run_command("'12.(x+1)/x' --brief") == refused("the fraction, column 3: {why}")
+    expect run_command("x --from '3. -1' --to 1") == refused("--from, column 2: {why}")
+    expect run_command("x --from 0 --to 2.") == refused("--to, column 2: {why}")
+    expect only_line(".5 --from 0 --to 2.0 --brief") == "1"
+  })
+}
+
 test "a limit that's given twice is refused, even with the same value" with scenarios {
   option = each("--from", "--to")
   again = option + each(" ", "=") + each("-1", "2", "1")
