@@ -299,3 +299,15 @@ test "a power is read as if it had parentheses, unless it looks like a root" (_:
     }
   }
 }
+
+test "a point with no digit right after it is refused anywhere in a text" (_: u8) {
+  for (before, after) in cuts(draw_text(3)) {
+    if after.get(0) is some('0'..='9') { continue }
+    if without_digits(after).starts_with("()") {
+      // Where a number can stand, this gets the message about a repeating decimal.
+      expect refusal("{before}.{after}") != "accepted"
+    } else {
+      expect_refused(before, ".{after}", "point")
+    }
+  }
+}
