@@ -33,6 +33,7 @@ pub fn formula(text: Str) -> Formula {
   claim if succeeds { is_on_one_line(text) }
 
   check_one_line(text)
+  check_points(text)
 
   // Text that's pasted from a document has this minus. It stays one character, for the columns.
   plain = text.replace("−", "-")
@@ -53,6 +54,24 @@ fn check_one_line(text: Str) {
       start + at,
       "the text goes on after a line break. Type it on one line, with a fraction as (top)/(bottom)",
     )
+  }
+}
+
+fn check_points(text: Str) {
+  var input = scan.new(text)
+  while input.next() is some(mark) {
+    start = input.offset() - mark.utf8_size()
+    has_digit_after = input.peek_byte() is some('0'..='9')
+
+    // Parser.number has a better message for 0.(3).
+    if mark == '.' and not has_digit_after and not starts_with_enclosed_digits(input.rest) {
+      fail mistake_in(
+        text,
+        start,
+        "a decimal point needs a digit right after it. Write a number as 2 or 2.0, and leave out "
+          + "an exercise's number",
+      )
+    }
   }
 }
 
@@ -199,7 +218,7 @@ fn Parser.number(edit self) -> Ratio {
   }
 
   top = Integer.parse_decimal(whole + places, system.no_limit)
-    else fail @mistake_at(start, "a decimal point needs a digit beside it")
+    else panic("check_points refuses a point on its own")
   Ratio(top, Integer.from_int(10).pow(places.size))
 }
 

@@ -57,6 +57,8 @@ test "a number and a group are a product, unless they look like a repeating deci
   text = before + number + group + after
   if number.contains(".") and group is "(3)" | "(0)" | "(142857)" {
     expect refusal(text).starts_with("{before.char_count() + 1}: this looks like a repeating")
+  } else if number.strip_suffix(".") is some(whole) {
+    expect_refused(before + whole, ".{group}{after}", "point")
   } else {
     expect formula(text) == formula("{before}{number}*{group}{after}")
   }
@@ -67,7 +69,9 @@ test "what isn't a ratio of polynomials is refused" {
   expect refusal("(x + 1]") == "7: expected an operator or ), but found ]"
   expect refusal("1/(x − x)") == "3: this divides by zero"
   expect refusal("1 + 0^-1") == "5: this divides by zero"
-  expect refusal("x + .") == "5: a decimal point needs a digit beside it"
+  expect refusal("x + .")
+    == "5: a decimal point needs a digit right after it. Write a number as 2 or 2.0, and leave out "
+      + "an exercise's number"
   expect refusal("x^0.5") == "3: an exponent has to be an integer"
   expect refusal("x^(1/2)") == "4: an exponent has to be an integer"
   expect refusal("2^x") == "3: an exponent has to be an integer"
@@ -135,7 +139,7 @@ fn draw_number() -> Typed {
   (text, value) = match Sim.below(6) {
     0 => ("{whole}.{places.zero_pad(3)}", Ratio.of(whole * 1000 + places, 1000))
     1 => (".{places % 10}", Ratio.of(places % 10, 10))
-    2 => ("0{whole}.", Ratio.of(whole))
+    2 => ("0{whole}.0", Ratio.of(whole))
     else => ("{whole}", Ratio.of(whole))
   }
 
