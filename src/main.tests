@@ -214,6 +214,20 @@ test "an exercise's number is refused, by its point" with scenarios {
   })
 }
 
+test "a mixed number is refused as a limit" with scenarios {
+  with_tool(() => {
+    why = "a product in a limit needs a sign. Write * to multiply, or a mixed number as a "
+      + "fraction, such as 3/2"
+    expect run_command("1/(x-1) --from 0 --to '1 (1/2)' --brief")
+      == refused("--to, column 3: {why}")
+    expect run_command("x --from (2)(3) --to 1") == refused("--from, column 4: {why}")
+    expect run_command("x --from 0 --to 0.1[6]") == refused("--to, column 4: {why}")
+    expect only_line("1/(x-1) --from 0 --to 1+1/2 --brief") == "DIVERGES"
+    expect only_line("x^1/(x^3) --from 10^-1 --to 2*(1+1/2) --brief") == "29/3 ≈ 9.6666666667"
+    expect only_line("(2)(3) --from 0 --to 1 --brief") == "6"
+  })
+}
+
 test "a limit that's given twice is refused, even with the same value" with scenarios {
   option = each("--from", "--to")
   again = option + each(" ", "=") + each("-1", "2", "1")
