@@ -228,6 +228,24 @@ test "a mixed number is refused as a limit" with scenarios {
   })
 }
 
+fn limit_refusal(text: Str) -> Text {
+  _ = read_limit("--to", text) catch e { return e.message }
+  "accepted"
+}
+
+test "any two factors in a limit need a sign between them, though not in the fraction" {
+  (open, close) = each(("", ""), ("-", " + 1"), ("2*", "/3"), ("1/[7 − (", ")]^2"))
+  left = open + each("1", "1 ", "0.5 ", "(2)", "[1 + 2]\t", "2^3", "2^(-1)")
+  right = each("(1/2)", "(3)", "[6]", "(-2)^2") + close
+  expect limit_refusal(left + right).starts_with("--to, column {left.char_count() + 1}: a product")
+
+  product = read_formula("the fraction", left + right).fraction
+  value = Ratio(product.top.coefficient(0), product.bottom.coefficient(0))
+  for sign in ["*", "·", "×"] {
+    expect read_limit("--to", left + sign + right) == :finite(value)
+  }
+}
+
 test "a limit that's given twice is refused, even with the same value" with scenarios {
   option = each("--from", "--to")
   again = option + each(" ", "=") + each("-1", "2", "1")
