@@ -70,7 +70,7 @@
   that's a square. It's exact either way.
 - Inverse tangents of the standard angles become multiples of π. Others aren't combined.
 - Only round parentheses with nothing but digits in them make a repeating decimal. `0.1[6]`,
-  `0.1( 6 )` and `0.1 (6)` are products.
+  `0.1( 6 )` and `0.1 (6)` are products in the fraction, and are refused as products in a limit.
 - An exponent counts as 1 or -1 by its value, so `x**+01/2` is refused as a root. The column is where
   its digits start.
 - A tiny number's true size decides its places, even if it rounds up to a power of ten. So

@@ -24,8 +24,8 @@ Options is cli.Cli {
 // Says what's wrong with the command line.
 data Refusal { message: Text }
 
-fn read_formula(name: Str, text: Str) -> parse.Formula {
-  parse.formula(text) catch e {
+fn read_formula(name: Str, text: Str, role: parse.Role) -> parse.Formula {
+  parse.formula(text, role) catch e {
     fail Refusal { message: "{name}, column {e.column}: {e.message}" }
   }
 }
@@ -37,7 +37,7 @@ fn read_limit(name: Str, text: Str) -> Limit {
     fail Refusal { message: "{name} has to be a rational number, inf or -inf" }
   }
 
-  value = read_formula(name, text).fraction
+  value = read_formula(name, text, :limit).fraction
   :finite(Ratio(value.top.coefficient(0), value.bottom.coefficient(0)))
 }
 
@@ -60,7 +60,7 @@ fn solve(options: Options) -> Text {
     }
   }
 
-  formula = read_formula("the fraction", options.fraction.text())
+  formula = read_formula("the fraction", options.fraction.text(), :fraction)
   variable = formula.variable else "x"
   match (options.from, options.to) {
     (none, none) => if options.brief {

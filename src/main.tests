@@ -239,7 +239,7 @@ test "any two factors in a limit need a sign between them, though not in the fra
   right = each("(1/2)", "(3)", "[6]", "(-2)^2") + close
   expect limit_refusal(left + right).starts_with("--to, column {left.char_count() + 1}: a product")
 
-  product = read_formula("the fraction", left + right).fraction
+  product = read_formula("the fraction", left + right, :fraction).fraction
   value = Ratio(product.top.coefficient(0), product.bottom.coefficient(0))
   for sign in ["*", "·", "×"] {
     expect read_limit("--to", left + sign + right) == :finite(value)

@@ -13,7 +13,10 @@ pub data Formula { fraction: Fraction, variable: Text? }
 // The column counts characters, from 1.
 pub data Mistake { message: Text, column: Int }
 
-type Parser { input: scan.Scanner, variable: Text? = none }
+// What a text was typed as.
+pub type Role = fraction | limit
+
+type Parser { input: scan.Scanner, role: Role, variable: Text? = none }
 
 const digits = ascii_set("0123456789")
 const line_ends = ascii_set("\n\r")
@@ -27,7 +30,7 @@ spec fn is_on_one_line(text: Str) -> Bool {
   }
 }
 
-pub fn formula(text: Str) -> Formula {
+pub fn formula(text: Str, role: Role = :fraction) -> Formula {
   // It's within the size limits, as is each sum, product, power and number that it's made from.
   claim if succeeds { size.fits(result.fraction) }
   claim if succeeds { is_on_one_line(text) }
@@ -37,7 +40,7 @@ pub fn formula(text: Str) -> Formula {
 
   // Text that's pasted from a document has this minus. It stays one character, for the columns.
   plain = text.replace("−", "-")
-  var parser = Parser { input: scan.new(plain) }
+  var parser = Parser { input: scan.new(plain), role }
   fraction = parser.sum() catch TooDeep(_) { fail parser.mistake("this is nested too deeply") }
   if parser.input.skip_to_token() is not none { fail parser.unexpected("an operator") }
   Formula { fraction, variable: parser.variable }
@@ -108,6 +111,14 @@ fn Parser.product(edit self) -> Fraction {
       divisor_start = @token_start()
       @reciprocal(@signed_power(), divisor_start)
     } else if next is '(' | '[' | 'a'..='z' {
+      // As a limit, 1 (1/2) may be one and a half.
+      if @role == :limit {
+        fail @mistake(
+          "a product in a limit needs a sign. Write * to multiply, or a mixed number as a "
+            + "fraction, such as 3/2"
+        )
+      }
+
       // People disagree about whether 1/2x is x/2 or 1/(2x), so neither is assumed.
       if follows_division {
         fail @mistake(
