@@ -246,6 +246,17 @@ test "any two factors in a limit need a sign between them, though not in the fra
   }
 }
 
+test "a raised decimal point is refused" with scenarios {
+  with_tool(() => {
+    why = "between digits, · may be a decimal point. Write . for a decimal, or * to multiply"
+    expect run_command("1/(x-3) --from 0 --to 2·5 --brief") == refused("--to, column 2: {why}")
+    expect run_command("x --from −0·5 --to 1") == refused("--from, column 3: {why}")
+    expect run_command("2·x/(x+1·5)") == refused("the fraction, column 9: {why}")
+    expect only_line("'\nx^3/2 + .5·x + 2 · 3 + (2)x + x^(1)/2\r\n' --brief")
+      == "x^4/8 + 3x^2/2 + 6x + C"
+  })
+}
+
 test "a limit that's given twice is refused, even with the same value" with scenarios {
   option = each("--from", "--to")
   again = option + each(" ", "=") + each("-1", "2", "1")
