@@ -315,3 +315,17 @@ test "a point with no digit right after it is refused anywhere in a text" (_: u8
     }
   }
 }
+
+test "· between any two texts is read as *, unless a digit touches it on both sides" (_: u8) {
+  first = draw_text(2)
+  second = draw_text(2)
+  for before in [first, "{first} "] {
+    for after in [second, " {second}"] {
+      if before[before.size - 1].is_digit() and after[0].is_digit() {
+        expect_refused(before, "·{after}", "point")
+      } else {
+        expect formula("{before}·{after}") == formula("{before}*{after}")
+      }
+    }
+  }
+}
