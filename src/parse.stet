@@ -60,8 +60,9 @@ fn check_one_line(text: Str) {
   }
 }
 
+// On a sheet, 2. may be an exercise's number, and 2·5 may be a decimal.
 fn check_points(text: Str) {
-  var input = scan.new(text)
+  var input = scan.new(text), has_digit_before = false
   while input.next() is some(mark) {
     start = input.offset() - mark.utf8_size()
     has_digit_after = input.peek_byte() is some('0'..='9')
@@ -75,6 +76,16 @@ fn check_points(text: Str) {
           + "an exercise's number",
       )
     }
+
+    if mark == '·' and has_digit_before and has_digit_after {
+      fail mistake_in(
+        text,
+        start,
+        "between digits, · may be a decimal point. Write . for a decimal, or * to multiply",
+      )
+    }
+
+    has_digit_before = mark.is_digit()
   }
 }
 

@@ -163,10 +163,11 @@ fn draw_sum(left: Typed, operator: Char, right: Typed) -> Typed {
   Typed { text: left.text + sign + right.at_least(:product).text, binding: :sum, value }
 }
 
-// Returns true if the two would look like a root where they join.
+// Returns true if the two would look like a root or a decimal where they join.
 fn is_ambiguous(before: Str, factor: Str) -> Bool {
   plain = before.replace(" ", "").replace("**", "^")
-  (plain.ends_with("^1/") or plain.ends_with("^-1/")) and factor[0] is '0'..='9' | '.'
+  if plain.ends_with("^1/") or plain.ends_with("^-1/") { return factor[0] is '0'..='9' | '.' }
+  before.strip_suffix("·") is some(left) and left[left.size - 1].is_digit() and factor[0].is_digit()
 }
 
 fn draw_product(left: Typed, operator: Char, right: Typed) -> Typed {
