@@ -257,6 +257,15 @@ test "a raised decimal point is refused" with scenarios {
   })
 }
 
+test "other text from a sheet is plain arithmetic" with scenarios {
+  with_tool(() => {
+    expect only_line("'(3) x/(x+1)' --brief") == "3x - 3 ln|x + 1| + C"
+    expect only_line("'1 x^2+1' --brief") == "x^3/3 + x + C"
+    expect only_line("x^3/2 --brief") == "x^4/8 + C"
+    expect only_line("2 --from 0 --to 1-1/2 --brief") == "1"
+  })
+}
+
 test "a limit that's given twice is refused, even with the same value" with scenarios {
   option = each("--from", "--to")
   again = option + each(" ", "=") + each("-1", "2", "1")
