@@ -4,12 +4,6 @@
 - **Is `x^1/-2` a root?** An exponent of 1 or -1 is refused if "`/` and a number" follow it. A number
   is taken to start with a digit or a point, since there are to be no further guesses. So `x^1/-2` and
   `x^1/(2)` are divisions.
-- **What does `--brief` print for an unsolved integral?** The ticket asks for the terms that were
-  found, with no integral signs or remarks. But that would put `C` in the key for `1/(x^4 + 1)`, and
-  `0` for its integral from 0 to 1, against rules 2, 4 and 5. So just these lines keep the integral
-  that remains, and end with `(UNSOLVED)`.
-- **Does `--brief` keep the hint?** Yes. It's a remark, but the ticket doesn't name rule 10. So the
-  line ends with `(UNSOLVED: add --substitute)` where that would solve it.
 
 ## Rules that must always hold
 1. The pieces add back to exactly the fraction that I typed.

@@ -1,4 +1,6 @@
 # Reviews
+The owner has settled every point from the reviews of 2027-01-07 and 2027-01-08. README.md says what
+holds today.
 
 ## 2027-01-07, at 1d1925d
 **No bug found.**

@@ -14,6 +14,13 @@ test "a fraction may start with a minus, and use any letter" with scenarios {
   })
 }
 
+test "-h asks for help, and (-h) is a fraction" with scenarios {
+  with_tool(() => {
+    expect run_command("-h --brief").stdout.contains("usage")
+    expect only_line("(-h) --brief") == "-h^2/2 + C"
+  })
+}
+
 test "a mistake is reported with its column, and nothing is printed" with scenarios {
   with_tool(() => {
     expect run_command("1/(x-x)") == refused("the fraction, column 3: this divides by zero")
