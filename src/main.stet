@@ -80,7 +80,7 @@ fn solve(options: Options) -> Text {
   }
 }
 
-fn main() -> u8 {
+pub fn main() -> u8 {
   // The working is printed whole and unchanged.
   claim before io.write_stdout(output) { solve returned output }
   claim after solve returned _ { io.write_stdout called }
