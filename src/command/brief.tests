@@ -18,6 +18,8 @@ test "--brief gives the value, with a decimal unless it's an integer" with scena
     expect only_line("(x^2-1)/(x-1) --from 2 --brief --to 0") == "-4"
     expect only_line("x --from 0 --to 1 --brief") == "1/2 ≈ 0.5000000000"
     expect only_line("x --from -1 --to 1 --brief") == "0"
+    expect only_line("1/(x^2-3) --from 2 --to inf --brief")
+      == "-(√3/6) ln|(2 - √3)/(2 + √3)| ≈ 0.7603459963"
     expect only_line("1/(x(x^4+1)) --from 1 --to inf --substitute --brief")
       == "(1/4) ln(2) ≈ 0.1732867951"
   })
@@ -57,6 +59,8 @@ test "--brief keeps the hint on its line" with scenarios {
     // These pieces only converge together, so all of the integral remains.
     expect only_line("1/(x(x^3+2)) --from 1 --to inf --brief")
       == "∫ from 1 to ∞ of 1/(x^4 + 2x) dx {tag}"
+    expect only_line("1/(x(x^3+5)) --from 1 --to inf --brief")
+      == "∫ from 1 to ∞ of 1/(x^4 + 5x) dx {tag}"
   })
 }
 

@@ -58,6 +58,25 @@ test "an integral across a pole is reported as divergent, and gets no value" wit
   })
 }
 
+test "the working stops at a pole, even where the sign doesn't change" with scenarios {
+  with_tool(() => {
+    expect run_command("1/(x^2-3)^2 --from 0 --to 2") == CommandResult {
+      stdout: """
+        ∫ from 0 to 2 of 1/(x^4 - 6x^2 + 9) dx
+
+        1. Check whether the denominator reaches zero between the limits
+           It does: x^4 - 6x^2 + 9 is zero at x = √3.
+           The numerator isn't zero there, so the function blows up, and the area is unbounded.
+           Subtracting the values of an antiderivative at the limits would give a wrong answer.
+
+        Answer
+           ∫ from 0 to 2 of 1/(x^4 - 6x^2 + 9) dx DIVERGES: the function blows up at x = √3.
+
+        """,
+    }
+  })
+}
+
 test "poles are listed from left to right, however close they are" with scenarios {
   with_tool(() => {
     expect answer("1/((x-10^-20)(x-2*10^-20)) --from -1 --to 1")
@@ -70,6 +89,37 @@ test "a hole is pointed out, and doesn't stop the integral" with scenarios {
     output = run_command("(x^2-1)/(x-1) --from 0 --to 2").stdout
     expect output.contains("The canceled factor is zero at x = 1,")
       and output.ends_with(" dx = 4\n")
+  })
+}
+
+test "a hole's factor is canceled before the check for poles" with scenarios {
+  with_tool(() => {
+    expect run_command("(x-1)/((x-1)(x+2)) --from 0 --to 2") == CommandResult {
+      stdout: """
+        ∫ from 0 to 2 of (x - 1)/(x^2 + x - 2) dx
+
+        1. Cancel the common factor x - 1
+           (x - 1)/(x^2 + x - 2) = 1/(x + 2)
+
+        2. Check whether the denominator reaches zero between the limits
+           x + 2 is zero only at x = -2.
+           So it's never zero from 0 to 2.
+           The canceled factor is zero at x = 1, but a hole doesn't change the integral.
+
+        3. Integrate each piece
+           ∫ 1/(x + 2) dx = ln|x + 2|
+
+        4. Evaluate at the limits
+           F(x) = ln|x + 2|
+           F(2) = ln(4)
+           F(0) = ln(2)
+           F(2) - F(0) = ln(2)
+
+        Answer
+           ∫ from 0 to 2 of (x - 1)/(x^2 + x - 2) dx = ln(2) ≈ 0.6931471806
+
+        """,
+    }
   })
 }
 

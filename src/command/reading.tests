@@ -32,3 +32,9 @@ test "other text from a sheet is plain arithmetic" with scenarios {
     expect only_line("2 --from 0 --to 1-1/2 --brief") == "1"
   })
 }
+
+test "x^1/ is a division if a sign or a parenthesis follows" with scenarios {
+  with_tool(() => {
+    expect only_line("'x^1/-2 + x^1/(4)' --brief") == "-x^2/8 + C"
+  })
+}

@@ -13,6 +13,7 @@ test "a mistake is reported with its column, and nothing is printed" with scenar
 test "a missing or unreadable limit is refused" with scenarios {
   with_tool(() => {
     expect run_command("x --from 0") == refused("a definite integral needs both --from and --to")
+    expect run_command("1/x --from 1") == refused("a definite integral needs both --from and --to")
     expect run_command("x --to 0") == refused("a definite integral needs both --from and --to")
     expect run_command("x --from 0 --to pi")
       == refused("--to has to be a rational number, inf or -inf")
