@@ -1,6 +1,4 @@
-import ./samples { Base, Sample, fraction_of }
-
-fn at(top: Int, bottom: Int = 1) -> Limit { :finite(Ratio.of(top, bottom)) }
+import ./samples { Base, Sample, at, fraction_of }
 
 fn outcome(text: Str, from: Limit, to: Limit) -> Outcome {
   examine(fraction_of(text), Limits { from, to })

@@ -1,9 +1,7 @@
 import ./integrate { integrate }
 import ./notation { exact_value }
 import ./poly { Poly }
-import ./samples { fraction_of }
-
-fn at(x: Int) -> Limit { :finite(Ratio.of(x)) }
+import ./samples { at, fraction_of }
 
 fn between(text: Str, from: Limit, to: Limit) -> Text {
   function = integrate(fraction_of(text)).solved

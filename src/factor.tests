@@ -1,6 +1,6 @@
-import ./parse
+import ./samples { fraction_of }
 
-fn poly(text: Str) -> Poly { parse.formula(text).fraction.top }
+fn poly(text: Str) -> Poly { fraction_of(text).top }
 
 fn factors(written: [(Str, Size)]) -> List<Factor> {
   written.map(((text, power)) => Factor { base: poly(text), power })

@@ -1,8 +1,6 @@
-import ./parse
+import ./samples { fraction_of }
 
-fn rewritten(text: Str) -> Text {
-  Notation { variable: "x" }.fraction(parse.formula(text).fraction)
-}
+fn rewritten(text: Str) -> Text { Notation { variable: "x" }.fraction(fraction_of(text)) }
 
 expect sum(["0", "-a", "b", "-c"]) == "-a + b - c"
 expect sum([]) == "0"
@@ -18,5 +16,5 @@ test "a written fraction reads back the same" (top: List<i8>, bottom: List<i8>) 
   below = Poly.of(bottom.map(n => Int(n)))
   if below.is_zero() { return }
   fraction = Fraction(above, below)
-  expect parse.formula(Notation { variable: "x" }.fraction(fraction)).fraction == fraction
+  expect fraction_of(Notation { variable: "x" }.fraction(fraction)) == fraction
 }

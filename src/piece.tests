@@ -1,4 +1,4 @@
-import ./parse
+import ./samples { fraction_of }
 
 fn over(top: Int, bottom: Int, base: [Int], power: Size = 1) -> Piece {
   Piece {
@@ -8,7 +8,7 @@ fn over(top: Int, bottom: Int, base: [Int], power: Size = 1) -> Piece {
 }
 
 test "the check accepts the right pieces, and refuses wrong or missing ones" {
-  fraction = parse.formula("1/(x^2 - 1)").fraction
+  fraction = fraction_of("1/(x^2 - 1)")
   expect adds_up([over(1, 2, [1, -1]), over(-1, 2, [1, 1])], fraction)
   expect not adds_up([over(1, 2, [1, -1]), over(1, 2, [1, 1])], fraction)
   expect not adds_up([over(1, 2, [1, -1]), over(-1, 2, [1, 1], 2)], fraction)
@@ -17,5 +17,5 @@ test "the check accepts the right pieces, and refuses wrong or missing ones" {
 }
 
 test "the check refuses pieces that blow up where the fraction doesn't" {
-  expect not adds_up([over(1, 1, [1, 0]), over(-1, 1, [1, 0])], parse.formula("0").fraction)
+  expect not adds_up([over(1, 1, [1, 0]), over(-1, 1, [1, 0])], fraction_of("0"))
 }

@@ -2,9 +2,7 @@ import ./decimal
 import ./exact { Amount, Constant }
 import ./integrate { integrate }
 import ./poly { Poly }
-import ./samples { fraction_of }
-
-fn at(top: Int, bottom: Int = 1) -> Limit { :finite(Ratio.of(top, bottom)) }
+import ./samples { at, fraction_of }
 
 fn times(top: Int, bottom: Int, take constant: Constant) -> Amount {
   Amount { coefficient: Ratio.of(top, bottom), constant }

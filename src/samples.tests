@@ -1,6 +1,9 @@
-// Generated fractions for the tests, built from factors whose real roots are known.
+// Fractions and limits for the tests. A generated fraction is built from factors whose real roots
+// are known.
 import ./fraction { Fraction }
+import ./limit { Limit }
 import ./parse
+import ./ratio { Ratio }
 
 pub table Base | text: Str       | roots: [F64] {
   x            | "x"             | [0.0]
@@ -32,3 +35,5 @@ pub fn Sample.fraction(self) -> Fraction { fraction_of(@text()) }
 pub fn fraction_of(text: Str) -> Fraction {
   parse.formula(text).fraction catch e { panic("{text}: {e.message}") }
 }
+
+pub fn at(top: Int, bottom: Int = 1) -> Limit { :finite(Ratio.of(top, bottom)) }

@@ -1,4 +1,4 @@
-import ./samples { Sample, fraction_of }
+import ./samples { Sample, at, fraction_of }
 
 fn shown(text: Str) -> Text { indefinite(fraction_of(text), "x") }
 
@@ -106,7 +106,7 @@ const not_in_a_name = ascii_set_where(c => c is not 'A'..='Z' | 'a'..='z' | '_')
 test "a letter that was an unknown never stands for anything else" {
   count = each(2..=25)
   fraction = fraction_of("1/(x^{count - 1}(x + 1))")
-  limits = Limits { from: :finite(Ratio.of(1)), to: :infinity }
+  limits = Limits { from: at(1), to: :infinity }
   for working in [indefinite(fraction, "x"), definite(fraction, "x", limits)] {
     (solving, integrating) = working.cut_text("Integrate each piece")
     later = capitals(integrating else "")
@@ -166,8 +166,6 @@ test "the constant is K if C was an unknown in either variable" {
 fn substituted_between(text: Str, take from: Limit, take to: Limit) -> Text {
   definite(fraction_of(text), "x", Limits { from, to }, may_substitute: true)
 }
-
-fn at(x: Int) -> Limit { :finite(Ratio.of(x)) }
 
 test "after a substitution, limits may be reversed, negative or infinite" {
   expect substituted_between("x/(x^4 + 1)", at(0), at(-1)).ends_with(" = π/8 ≈ 0.3926990817\n")

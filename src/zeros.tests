@@ -1,5 +1,5 @@
 import ./ratio { Ratio }
-import ./samples { Base, fraction_of }
+import ./samples { Base, at, fraction_of }
 
 fn close_to_zero(take bracket: Bracket, poly: Poly) -> Ratio {
   tolerance = Ratio.of(1, 1_000_000_000_000)
@@ -32,10 +32,7 @@ test "the known roots are found in every small interval, its ends included" {
   for low in -5..5 {
     for high in low + 1..=5 {
       expected = base.roots.filter(root => F64(low) <= root * 2.0 <= F64(high))
-      expect are_close(
-        roots(base.text, :finite(Ratio.of(low, 2)), :finite(Ratio.of(high, 2))),
-        expected,
-      )
+      expect are_close(roots(base.text, at(low, 2), at(high, 2)), expected)
     }
   }
 }
@@ -43,10 +40,10 @@ test "the known roots are found in every small interval, its ends included" {
 test "roots that floats couldn't tell apart are counted" {
   expect roots("10^60(x - 1)^2 - 2").size == 2
   expect roots("10^60(x - 1)^2 + 2").is_empty()
-  expect roots("x^9 - 2(1000000x - 1)^2", :finite(Ratio.of(0)), :finite(Ratio.of(1))).size == 2
+  expect roots("x^9 - 2(1000000x - 1)^2", at(0), at(1)).size == 2
 }
 
 test "a root that's far away is found" {
-  expect roots("x^3 - 2*10^90", :finite(Ratio.of(-5)), :infinity).size == 1
-  expect roots("x^3 - 2*10^90", :minus_infinity, :finite(Ratio.of(5))).is_empty()
+  expect roots("x^3 - 2*10^90", at(-5), :infinity).size == 1
+  expect roots("x^3 - 2*10^90", :minus_infinity, at(5)).is_empty()
 }
