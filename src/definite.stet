@@ -101,8 +101,8 @@ pub fn examine(given: Fraction, limits: Limits, may_substitute: Bool = false) ->
   // An integral only gets a value if the function is a polynomial plus a fraction whose denominator
   // is never zero between the limits, even at an irrational number.
   claim if result is :converges(found) {
-    is_sum_of(given, found.solution.integral.parts.whole_and_proper())
-      and have_no_zero(found.solution.integral.parts.proper.factors, limits)
+    is_sum_of(given, found.solution.integral.breakdown.parts.whole_and_proper())
+      and have_no_zero(found.solution.integral.breakdown.parts.proper.factors, limits)
   }
 
   // It's only said to blow up if it really does, in each place that's reported.
@@ -120,18 +120,18 @@ pub fn examine(given: Fraction, limits: Limits, may_substitute: Bool = false) ->
   // A value comes from an antiderivative that passed its check, and was worked out in two ways.
   // It's only left out if an unsolved piece, on its own, would diverge at an infinite limit.
   claim if result is :converges(found) {
-    is_sum_of(given, found.solution.derivative()) and match found.evaluation {
-      some(evaluation) => evaluation.is_confirmed(found.solution.solved, limits)
+    is_sum_of(given, found.solution.integral.derivative()) and match found.evaluation {
+      some(evaluation) => evaluation.is_confirmed(found.solution.integral.solved, limits)
         and evaluation.approximation == decimal.approximate(evaluation.difference)
       none => not limits.are_finite()
-        and found.solution.unsolved is some(piece)
+        and found.solution.integral.unsolved is some(piece)
         and has_thick_tails(piece.fraction())
     }
   }
 
   claim if result is :converges(found) {
-    is_sum_of(given, found.solution.integral.parts.pieces())
-      and found.solution.integral.parts.is_fully_split()
+    is_sum_of(given, found.solution.integral.breakdown.parts.pieces())
+      and found.solution.integral.breakdown.parts.is_fully_split()
   }
 
   claim if result is :converges(found) { found.solution == solve(given, may_substitute) }
@@ -141,8 +141,10 @@ pub fn examine(given: Fraction, limits: Limits, may_substitute: Bool = false) ->
 
   if not limits.low().is_before(limits.high()) { return :no_length }
 
+  // This runs the two halves of `solve` itself, with the checks between them. The checks need the
+  // factors from the first half, and a divergent integral is spared the second, which can be slow.
   integral = integrate(given)
-  parts = integral.parts
+  parts = integral.breakdown.parts
   poles = poles_of(parts.proper, limits)
   if not poles.is_empty() { return :diverges_at(poles) }
 
@@ -154,12 +156,13 @@ pub fn examine(given: Fraction, limits: Limits, may_substitute: Bool = false) ->
   if not limits.are_finite() and not dies_away(given) { return :diverges_at_infinity(zero_check) }
 
   solution = finish(given, integral, may_substitute)
-  is_tangled =
-    not limits.are_finite() and solution.unsolved is some(piece) and not dies_away(piece.fraction())
+  is_tangled = not limits.are_finite()
+    and solution.integral.unsolved is some(piece)
+    and not dies_away(piece.fraction())
   :converges(Convergent {
     zero_check,
     solution,
-    evaluation: if is_tangled { none } else { evaluate(solution.solved, limits) },
+    evaluation: if is_tangled { none } else { evaluate(solution.integral.solved, limits) },
   })
 }
 

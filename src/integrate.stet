@@ -21,25 +21,32 @@ pub data Reduction { power: Size, fraction: Piece, multiple: Ratio }
 
 pub data PieceIntegral { simple: Simple, steps: List<Step>, integral: Antiderivative }
 
-// The integral is `solved`, plus that of any unsolved piece of `parts`.
-pub type Integral {
+// How a fraction was split and its pieces integrated, as far as that gets with no substitution.
+pub type Breakdown {
   pub readonly parts: Decomposition,
   pub readonly of_whole: Antiderivative,
   pub readonly of_simple: List<PieceIntegral>,
+}
+
+// The integral is `solved`, plus that of any unsolved piece.
+pub type Integral {
   pub readonly solved: Antiderivative,
+  pub readonly unsolved: Piece?,
+  pub readonly breakdown: Breakdown,
 }
 
 pub fn Integral.derivative(self) -> List<Piece> {
   var pieces = @solved.derivative()
-  if @parts.unsolved is some(unsolved) { pieces.push(unsolved) }
+  if @unsolved is some(unsolved) { pieces.push(unsolved) }
   pieces
 }
 
 pub fn integrate(given: Fraction) -> Integral {
-  claim is_sum_of(given, result.parts.whole_and_proper())
-  claim is_sum_of(given, result.parts.pieces())
-  claim result.parts.is_fully_split()
+  claim is_sum_of(given, result.breakdown.parts.whole_and_proper())
+  claim is_sum_of(given, result.breakdown.parts.pieces())
+  claim result.breakdown.parts.is_fully_split()
   claim is_sum_of(given, result.derivative())
+  claim result.unsolved == result.breakdown.parts.unsolved
 
   parts = decompose(given)
   of_whole = Antiderivative.of_fraction(Piece { top: parts.whole.integral() })
@@ -48,9 +55,15 @@ pub fn integrate(given: Fraction) -> Integral {
   var solved = copy of_whole
   for each in of_simple { solved.add(each.integral) }
 
-  found = Integral { parts, of_whole, of_simple, solved }
+  breakdown = Breakdown { parts, of_whole, of_simple }
+  found = Integral { solved, unsolved: breakdown.parts.unsolved, breakdown }
   if not adds_up(found.derivative(), given) { panic("the answer's derivative is the fraction") }
   found
+}
+
+// Takes an antiderivative of the whole fraction that was found in some other way.
+pub fn Integral.solved_as(take self, take solved: Antiderivative) -> Integral {
+  Integral { solved, unsolved: none, breakdown: @breakdown }
 }
 
 fn integrate_simple(simple: Simple) -> PieceIntegral {

@@ -13,7 +13,7 @@ import ./exact { Exact }
 import ./factor { Factor, product }
 import ./fraction { Fraction }
 import ./integers { one }
-import ./integrate { Integral, Reduction, Step }
+import ./integrate { Breakdown, Reduction, Step }
 import ./limit { Limit }
 import ./notation { Notation, exact_value, grouped, multiple, raised, sum }
 import ./piece { Piece }
@@ -95,8 +95,8 @@ pub fn definite(
 
 fn Working.work_out(edit self, fraction: Fraction, found: Solution) {
   if found.substituted?.substitution.scope != :whole {
-    @split(fraction, found.integral.parts)
-    @integrate(found.integral, will_substitute: found.substituted is not none)
+    @split(fraction, found.integral.breakdown.parts)
+    @integrate(found.integral.breakdown, will_substitute: found.substituted is not none)
   }
 
   if found.substituted is some(substituted) { @substitute(substituted) }

@@ -23,9 +23,9 @@ fn indefinite_answer(problem: Str, found: Solution, variable: Str, constant: Str
   // It gives the antiderivative that was checked. An unsolved piece stays after that as an
   // integral, and is marked.
   claim {
-    checked = Notation { variable }.antiderivative(found.solved)
+    checked = Notation { variable }.antiderivative(found.integral.solved)
     result
-      == problem + " = " + leading(checked) + match found.unsolved {
+      == problem + " = " + leading(checked) + match found.integral.unsolved {
         none => constant
         some(piece) => remaining(piece, variable, none)
           + " + "
@@ -38,8 +38,8 @@ fn indefinite_answer(problem: Str, found: Solution, variable: Str, constant: Str
 }
 
 fn terms_text(found: Solution, variable: Str, constant: Str) -> Text {
-  solved = Notation { variable }.antiderivative(found.solved)
-  piece = found.unsolved else return sum([solved, constant])
+  solved = Notation { variable }.antiderivative(found.integral.solved)
+  piece = found.integral.unsolved else return sum([solved, constant])
   "{sum([solved, remaining(piece, variable, none)])} + {constant}"
 }
 
@@ -53,7 +53,7 @@ fn definite_answer(problem: Str, outcome: Outcome, variable: Str, limits: Limits
 
   // An unsolved piece is marked. It stays as an integral, after the value of the rest and with no
   // decimal, unless the whole problem does.
-  claim if outcome is :converges(found) and found.solution.unsolved is some(piece) {
+  claim if outcome is :converges(found) and found.solution.integral.unsolved is some(piece) {
     result == match found.evaluation {
       none => problem + not_separately + mark(piece, variable, found.solution.needs_option)
       some(evaluation) => problem
@@ -66,7 +66,7 @@ fn definite_answer(problem: Str, outcome: Outcome, variable: Str, limits: Limits
 
   // Otherwise it gives the value that was checked.
   claim if outcome is :converges(found)
-      and found.solution.unsolved is none
+      and found.solution.integral.unsolved is none
       and found.evaluation is some(evaluation) {
     exactly = problem + " = " + exact_value(evaluation.difference)
     result == exactly or result == exactly + " ≈ " + decimal.of_ratio(evaluation.approximation)
@@ -93,7 +93,7 @@ fn convergent_answer(problem: Str, found: Convergent, variable: Str, limits: Lim
 fn value_text(found: Convergent, variable: Str, limits: Limits) -> Text? {
   evaluation = try found.evaluation
   value = exact_value(evaluation.difference)
-  if found.solution.unsolved is some(piece) {
+  if found.solution.integral.unsolved is some(piece) {
     sum([value, remaining(piece, variable, limits)])
   } else if evaluation.difference.is_whole() {
     value
@@ -109,7 +109,7 @@ fn remaining(unsolved: Piece, variable: Str, limits: Limits?) -> Text {
 }
 
 fn unsolved_note(found: Solution, variable: Str) -> Text {
-  unsolved = found.unsolved else return ""
+  unsolved = found.integral.unsolved else return ""
   bases = bases_of(unsolved, variable)
   hint = if found.needs_option {
     "\n   A substitution would solve it: add --substitute."

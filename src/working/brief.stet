@@ -3,7 +3,7 @@ part of working
 
 // This follows the result.
 spec fn line_end(found: Solution) -> [u8] {
-  match (found.unsolved, found.needs_option) {
+  match (found.integral.unsolved, found.needs_option) {
     (none, _) => "\n"
     (some(_), false) => " (UNSOLVED)\n"
     (some(_), true) => " (UNSOLVED: add --substitute)\n"
@@ -14,9 +14,9 @@ pub fn brief_indefinite(given: Fraction, variable: Str, may_substitute: Bool) ->
   // It gives the antiderivative that was checked. An unsolved piece stays after that as an
   // integral, and is marked.
   claim if solve(given, may_substitute) returns found {
-    checked = Notation { variable }.antiderivative(found.solved)
+    checked = Notation { variable }.antiderivative(found.integral.solved)
     result
-      == leading(checked) + match found.unsolved {
+      == leading(checked) + match found.integral.unsolved {
         none => "C\n"
         some(piece) => remaining(piece, variable, none) + " + C" + line_end(found)
       }
@@ -46,7 +46,7 @@ pub fn brief_definite(
 
   // The line of a solved integral is all that follows the equals sign in the full answer.
   claim if examine(given, limits, may_substitute) returns outcome {
-    if outcome is :converges(found) and found.solution.unsolved is none {
+    if outcome is :converges(found) and found.solution.integral.unsolved is none {
       if problem_text(given, variable, limits) returns problem {
         if definite_answer(problem, outcome, variable, limits) returns full {
           full + "\n" == problem + " = " + result
@@ -68,6 +68,6 @@ pub fn brief_definite(
 
 // This remark is kept, so that a key never passes off part of an answer as all of it.
 fn unsolved_tag(found: Solution) -> Str {
-  if found.unsolved is none { return "" }
+  if found.integral.unsolved is none { return "" }
   if found.needs_option { " (UNSOLVED: add --substitute)" } else { " (UNSOLVED)" }
 }

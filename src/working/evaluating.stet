@@ -79,11 +79,11 @@ fn rounded(point: Zero) -> Text {
 
 fn Working.evaluate(edit self, found: Convergent, limits: Limits) {
   evaluation = found.evaluation else return
-  antiderivative = @notation.antiderivative(found.solution.solved)
+  antiderivative = @notation.antiderivative(found.solution.integral.solved)
   if antiderivative == "0" { return }
 
   @step(
-    if found.solution.unsolved is none {
+    if found.solution.integral.unsolved is none {
       "Evaluate at the limits"
     } else {
       "Evaluate the solved part at the limits"

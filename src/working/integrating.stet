@@ -1,18 +1,18 @@
 // The steps that lead from the pieces to their integrals.
 part of working
 
-fn Working.integrate(edit self, integral: Integral, will_substitute: Bool = false) {
-  parts = integral.parts
-  if parts.whole.is_zero() and integral.of_simple.is_empty() { return }
+fn Working.integrate(edit self, breakdown: Breakdown, will_substitute: Bool = false) {
+  parts = breakdown.parts
+  if parts.whole.is_zero() and breakdown.of_simple.is_empty() { return }
 
   @step("Integrate each piece")
   if not parts.whole.is_zero() {
-    @line(@equation(Piece { top: parts.whole }, @notation.antiderivative(integral.of_whole)))
+    @line(@equation(Piece { top: parts.whole }, @notation.antiderivative(breakdown.of_whole)))
   }
 
   // The powers of one quadratic share most of their steps, which are only shown once.
   var shown = Set<Text>()
-  for each in integral.of_simple {
+  for each in breakdown.of_simple {
     piece = each.simple.piece()
     conclusion = @equation(piece, @notation.antiderivative(each.integral))
     if each.steps.is_empty() {

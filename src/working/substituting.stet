@@ -16,8 +16,8 @@ fn Working.substitute(edit self, substituted: Substituted) {
   @line("{differential}, so {before} = {problem_text(in_u, other.variable, none)}")
 
   @notation = other
-  @split(in_u, substituted.integral.parts)
-  @integrate(substituted.integral)
+  @split(in_u, substituted.integral.breakdown.parts)
+  @integrate(substituted.integral.breakdown)
   @notation = own
 
   @step("Put back {definition}")
