@@ -4,6 +4,7 @@ import io
 import system
 import ./definite { Limits }
 import ./limit { Limit }
+import ./notation { Notation }
 import ./parse
 import ./ratio { Ratio }
 import ./working
@@ -61,19 +62,19 @@ fn solve(options: Options) -> Text {
   }
 
   formula = read_formula("the fraction", options.fraction.text(), :fraction)
-  variable = formula.variable else "x"
+  notation = Notation { variable: formula.variable else "x" }
   match (options.from, options.to) {
     (none, none) => if options.brief {
-      working.brief_indefinite(formula.fraction, variable, options.substitute)
+      working.brief_indefinite(formula.fraction, notation, options.substitute)
     } else {
-      working.indefinite(formula.fraction, variable, options.substitute)
+      working.indefinite(formula.fraction, notation, options.substitute)
     }
     (some(from), some(to)) => {
       limits = Limits { from: read_limit("--from", from.text()), to: read_limit("--to", to.text()) }
       if options.brief {
-        working.brief_definite(formula.fraction, variable, limits, options.substitute)
+        working.brief_definite(formula.fraction, notation, limits, options.substitute)
       } else {
-        working.definite(formula.fraction, variable, limits, options.substitute)
+        working.definite(formula.fraction, notation, limits, options.substitute)
       }
     }
     else => fail Refusal { message: "a definite integral needs both --from and --to" }

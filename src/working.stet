@@ -15,7 +15,7 @@ import ./fraction { Fraction }
 import ./integers { one }
 import ./integrate { Breakdown, Reduction, Step }
 import ./limit { Limit }
-import ./notation { Notation, exact_value, grouped, multiple, raised, sum }
+import ./notation { Notation, exact_value, grouped, multiple, quadratic_root, raised, sum }
 import ./piece { Piece }
 import ./poly { Poly }
 import ./ratio { Ratio }
@@ -31,32 +31,32 @@ type Working {
   letters: List<Text> = [],  // These have been used for unknowns, in either variable.
 }
 
-pub fn indefinite(given: Fraction, variable: Str, may_substitute: Bool = false) -> Text {
+pub fn indefinite(given: Fraction, notation: Notation, may_substitute: Bool = false) -> Text {
   // The working ends with the answer for the integral that passed its checks.
   claim if solve(given, may_substitute) returns found {
     ["C", "K"].any(
       constant => result.ends_with(
         heading
-          + indefinite_answer(problem_text(given, variable, none), found, variable, constant)
+          + indefinite_answer(problem_text(given, notation, none), found, notation, constant)
           + "\n"
       )
     )
   }
 
-  problem = problem_text(given, variable, none)
-  var working = Working { notation: Notation { variable }, text: "{problem}\n" }
+  problem = problem_text(given, notation, none)
+  var working = Working { notation, text: "{problem}\n" }
   working.cancel(given)
 
   found = solve(given, may_substitute)
   working.work_out(given.in_lowest_terms(), found)
 
   constant = if working.letters.has("C") { "K" } else { "C" }
-  "{working.text}{heading}{indefinite_answer(problem, found, variable, constant)}\n"
+  "{working.text}{heading}{indefinite_answer(problem, found, notation, constant)}\n"
 }
 
 pub fn definite(
   given: Fraction,
-  variable: Str,
+  notation: Notation,
   limits: Limits,
   may_substitute: Bool = false,
 ) -> Text {
@@ -64,13 +64,13 @@ pub fn definite(
   claim if examine(given, limits, may_substitute) returns outcome {
     result.ends_with(
       heading
-        + definite_answer(problem_text(given, variable, limits), outcome, variable, limits)
+        + definite_answer(problem_text(given, notation, limits), outcome, notation, limits)
         + "\n"
     )
   }
 
-  problem = problem_text(given, variable, limits)
-  var working = Working { notation: Notation { variable }, text: "{problem}\n" }
+  problem = problem_text(given, notation, limits)
+  var working = Working { notation, text: "{problem}\n" }
   working.cancel(given)
 
   fraction = given.in_lowest_terms()
@@ -90,7 +90,7 @@ pub fn definite(
     }
   }
 
-  "{working.text}{heading}{definite_answer(problem, outcome, variable, limits)}\n"
+  "{working.text}{heading}{definite_answer(problem, outcome, notation, limits)}\n"
 }
 
 fn Working.work_out(edit self, fraction: Fraction, found: Solution) {
@@ -111,20 +111,18 @@ fn Working.line(edit self, line: Str, depth: Size = 1) {
   @text.add("{"   ".repeat(depth)}{line}\n")
 }
 
-fn problem_text(given: Fraction, variable: Str, limits: Limits?) -> Text {
-  integral_of(Notation { variable }.fraction(given), variable, limits)
+fn problem_text(given: Fraction, notation: Notation, limits: Limits?) -> Text {
+  integral_of(notation.fraction(given), notation, limits)
 }
 
-fn Working.integral(self, integrand: Str) -> Text {
-  integral_of(integrand, @notation.variable, none)
-}
+fn Working.integral(self, integrand: Str) -> Text { integral_of(integrand, @notation, none) }
 
-fn integral_of(integrand: Str, variable: Str, limits: Limits?) -> Text {
+fn integral_of(integrand: Str, notation: Notation, limits: Limits?) -> Text {
   range = if limits is some(both) { "from {both.from} to {both.to} of " } else { "" }
 
   // A sum needs parentheses, but a fraction doesn't.
   is_fraction = integrand.contains("(")
-  "∫ {range}{if is_fraction { integrand } else { grouped(integrand) }} d{variable}"
+  "∫ {range}{if is_fraction { integrand } else { grouped(integrand) }} d{notation.variable}"
 }
 
 fn Working.cancel(edit self, given: Fraction) {

@@ -1,6 +1,8 @@
 import ./samples { Sample, at, fraction_of }
 
-fn shown(text: Str) -> Text { indefinite(fraction_of(text), "x") }
+const plain_x = Notation { variable: "x" }
+
+fn shown(text: Str) -> Text { indefinite(fraction_of(text), plain_x) }
 
 test "the working divides, factors and solves for the numerators" {
   expect shown("(x^4 - 2x^2 + 4x + 1)/(x^3 - x^2 - x + 1)").starts_with("""
@@ -107,7 +109,7 @@ test "a letter that was an unknown never stands for anything else" {
   count = each(2..=25)
   fraction = fraction_of("1/(x^{count - 1}(x + 1))")
   limits = Limits { from: at(1), to: :infinity }
-  for working in [indefinite(fraction, "x"), definite(fraction, "x", limits)] {
+  for working in [indefinite(fraction, plain_x), definite(fraction, plain_x, limits)] {
     (solving, integrating) = working.cut_text("Integrate each piece")
     later = capitals(integrating else "")
     expect later.size > 0
@@ -115,7 +117,7 @@ test "a letter that was an unknown never stands for anything else" {
   }
 }
 
-fn substituted(text: Str) -> Text { indefinite(fraction_of(text), "x", may_substitute: true) }
+fn substituted(text: Str) -> Text { indefinite(fraction_of(text), plain_x, may_substitute: true) }
 
 test "a substitution for the whole fraction comes after canceling, in place of splitting" {
   expect substituted("(2x^4 + x)/(x^2(x^3 + 2))") == """
@@ -164,7 +166,7 @@ test "the constant is K if C was an unknown in either variable" {
 }
 
 fn substituted_between(text: Str, take from: Limit, take to: Limit) -> Text {
-  definite(fraction_of(text), "x", Limits { from, to }, may_substitute: true)
+  definite(fraction_of(text), plain_x, Limits { from, to }, may_substitute: true)
 }
 
 test "after a substitution, limits may be reversed, negative or infinite" {
@@ -193,8 +195,8 @@ test "a brief result is one line with no indent" (
   given = sample.fraction()
   limits = Limits { from: at(from), to: to.map(x => at(x)) else :infinity }
   for output in [
-    brief_indefinite(given, "x", may_substitute),
-    brief_definite(given, "x", limits, may_substitute),
+    brief_indefinite(given, plain_x, may_substitute),
+    brief_definite(given, plain_x, limits, may_substitute),
   ] {
     (line, rest) = output.cut('\n')
     expect not line.is_empty() and line == line.trim() and rest == ""

@@ -5,9 +5,9 @@ part of working
 const heading = "\nAnswer\n   "
 
 // This follows an answer that has an unsolved piece.
-spec fn mark(piece: Piece, variable: Str, needs_option: Bool) -> [u8] {
+spec fn mark(piece: Piece, notation: Notation, needs_option: Bool) -> [u8] {
   "\n   UNSOLVED: an integral remains, because "
-    + bases_of(piece, variable)
+    + bases_of(piece, notation)
     + " couldn't be split."
     + if needs_option { "\n   A substitution would solve it: add --substitute." } else { "" }
 }
@@ -17,33 +17,33 @@ spec fn leading(term: Str) -> [u8] {
   if term is "" | "0" { "" } else { term + " + " }
 }
 
-fn indefinite_answer(problem: Str, found: Solution, variable: Str, constant: Str) -> Text {
+fn indefinite_answer(problem: Str, found: Solution, notation: Notation, constant: Str) -> Text {
   require constant is "C" | "K"
 
   // It gives the antiderivative that was checked. An unsolved piece stays after that as an
   // integral, and is marked.
   claim {
-    checked = Notation { variable }.antiderivative(found.integral.solved)
+    checked = notation.antiderivative(found.integral.solved)
     result
       == problem + " = " + leading(checked) + match found.integral.unsolved {
         none => constant
-        some(piece) => remaining(piece, variable, none)
+        some(piece) => remaining(piece, notation, none)
           + " + "
           + constant
-          + mark(piece, variable, found.needs_option)
+          + mark(piece, notation, found.needs_option)
       }
   }
 
-  "{problem} = {terms_text(found, variable, constant)}{unsolved_note(found, variable)}"
+  "{problem} = {terms_text(found, notation, constant)}{unsolved_note(found, notation)}"
 }
 
-fn terms_text(found: Solution, variable: Str, constant: Str) -> Text {
-  solved = Notation { variable }.antiderivative(found.integral.solved)
+fn terms_text(found: Solution, notation: Notation, constant: Str) -> Text {
+  solved = notation.antiderivative(found.integral.solved)
   piece = found.integral.unsolved else return sum([solved, constant])
-  "{sum([solved, remaining(piece, variable, none)])} + {constant}"
+  "{sum([solved, remaining(piece, notation, none)])} + {constant}"
 }
 
-fn definite_answer(problem: Str, outcome: Outcome, variable: Str, limits: Limits) -> Text {
+fn definite_answer(problem: Str, outcome: Outcome, notation: Notation, limits: Limits) -> Text {
   // A divergent integral is reported as one, where it would have had a value.
   claim if outcome is :diverges_at(_) | :diverges_at_infinity(_) {
     result.starts_with(problem + " DIVERGES: ")
@@ -55,12 +55,12 @@ fn definite_answer(problem: Str, outcome: Outcome, variable: Str, limits: Limits
   // decimal, unless the whole problem does.
   claim if outcome is :converges(found) and found.solution.integral.unsolved is some(piece) {
     result == match found.evaluation {
-      none => problem + not_separately + mark(piece, variable, found.solution.needs_option)
+      none => problem + not_separately + mark(piece, notation, found.solution.needs_option)
       some(evaluation) => problem
         + " = "
         + leading(exact_value(evaluation.difference))
-        + remaining(piece, variable, limits)
-        + mark(piece, variable, found.solution.needs_option)
+        + remaining(piece, notation, limits)
+        + mark(piece, notation, found.solution.needs_option)
     }
   }
 
@@ -74,27 +74,27 @@ fn definite_answer(problem: Str, outcome: Outcome, variable: Str, limits: Limits
 
   match outcome {
     :no_length => "{problem} = 0, because the limits are equal."
-    :diverges_at(poles) => "{problem} DIVERGES: the function blows up at {places(poles, variable)}."
+    :diverges_at(poles) => "{problem} DIVERGES: the function blows up at {places(poles, notation)}."
     :diverges_at_infinity(_) =>
       "{problem} DIVERGES: the function doesn't die away fast enough at infinity."
-    :converges(found) => convergent_answer(problem, found, variable, limits)
+    :converges(found) => convergent_answer(problem, found, notation, limits)
   }
 }
 
 const not_separately = " converges, but its solved and unsolved pieces don't converge separately."
 
-fn convergent_answer(problem: Str, found: Convergent, variable: Str, limits: Limits) -> Text {
-  note = unsolved_note(found.solution, variable)
-  value = value_text(found, variable, limits) else return "{problem}{not_separately}{note}"
+fn convergent_answer(problem: Str, found: Convergent, notation: Notation, limits: Limits) -> Text {
+  note = unsolved_note(found.solution, notation)
+  value = value_text(found, notation, limits) else return "{problem}{not_separately}{note}"
   "{problem} = {value}{note}"
 }
 
 // Returns none if the solved and unsolved pieces don't converge separately.
-fn value_text(found: Convergent, variable: Str, limits: Limits) -> Text? {
+fn value_text(found: Convergent, notation: Notation, limits: Limits) -> Text? {
   evaluation = try found.evaluation
   value = exact_value(evaluation.difference)
   if found.solution.integral.unsolved is some(piece) {
-    sum([value, remaining(piece, variable, limits)])
+    sum([value, remaining(piece, notation, limits)])
   } else if evaluation.difference.is_whole() {
     value
   } else {
@@ -102,15 +102,15 @@ fn value_text(found: Convergent, variable: Str, limits: Limits) -> Text? {
   }
 }
 
-fn remaining(unsolved: Piece, variable: Str, limits: Limits?) -> Text {
+fn remaining(unsolved: Piece, notation: Notation, limits: Limits?) -> Text {
   claim result.starts_with("∫ ")
 
-  integral_of(Notation { variable }.piece(unsolved), variable, limits)
+  integral_of(notation.piece(unsolved), notation, limits)
 }
 
-fn unsolved_note(found: Solution, variable: Str) -> Text {
+fn unsolved_note(found: Solution, notation: Notation) -> Text {
   unsolved = found.integral.unsolved else return ""
-  bases = bases_of(unsolved, variable)
+  bases = bases_of(unsolved, notation)
   hint = if found.needs_option {
     "\n   A substitution would solve it: add --substitute."
   } else {
@@ -120,6 +120,6 @@ fn unsolved_note(found: Solution, variable: Str) -> Text {
   "\n   UNSOLVED: an integral remains, because {bases} couldn't be split.{hint}"
 }
 
-fn bases_of(piece: Piece, variable: Str) -> Text {
-  listed(piece.factors.map(factor => Notation { variable }.poly(factor.base)))
+fn bases_of(piece: Piece, notation: Notation) -> Text {
+  listed(piece.factors.map(factor => notation.poly(factor.base)))
 }

@@ -10,25 +10,25 @@ spec fn line_end(found: Solution) -> [u8] {
   }
 }
 
-pub fn brief_indefinite(given: Fraction, variable: Str, may_substitute: Bool) -> Text {
+pub fn brief_indefinite(given: Fraction, notation: Notation, may_substitute: Bool) -> Text {
   // It gives the antiderivative that was checked. An unsolved piece stays after that as an
   // integral, and is marked.
   claim if solve(given, may_substitute) returns found {
-    checked = Notation { variable }.antiderivative(found.integral.solved)
+    checked = notation.antiderivative(found.integral.solved)
     result
       == leading(checked) + match found.integral.unsolved {
         none => "C\n"
-        some(piece) => remaining(piece, variable, none) + " + C" + line_end(found)
+        some(piece) => remaining(piece, notation, none) + " + C" + line_end(found)
       }
   }
 
   found = solve(given, may_substitute)
-  "{terms_text(found, variable, "C")}{unsolved_tag(found)}\n"
+  "{terms_text(found, notation, "C")}{unsolved_tag(found)}\n"
 }
 
 pub fn brief_definite(
   given: Fraction,
-  variable: Str,
+  notation: Notation,
   limits: Limits,
   may_substitute: Bool,
 ) -> Text {
@@ -37,8 +37,8 @@ pub fn brief_definite(
     match outcome {
       :no_length => result == "0\n"
       :diverges_at(_) | :diverges_at_infinity(_) => result == "DIVERGES\n"
-      :converges(found) => match value_text(found, variable, limits) {
-        none => result == problem_text(given, variable, limits) + line_end(found.solution)
+      :converges(found) => match value_text(found, notation, limits) {
+        none => result == problem_text(given, notation, limits) + line_end(found.solution)
         some(value) => result == value + line_end(found.solution)
       }
     }
@@ -47,8 +47,8 @@ pub fn brief_definite(
   // The line of a solved integral is all that follows the equals sign in the full answer.
   claim if examine(given, limits, may_substitute) returns outcome {
     if outcome is :converges(found) and found.solution.integral.unsolved is none {
-      if problem_text(given, variable, limits) returns problem {
-        if definite_answer(problem, outcome, variable, limits) returns full {
+      if problem_text(given, notation, limits) returns problem {
+        if definite_answer(problem, outcome, notation, limits) returns full {
           full + "\n" == problem + " = " + result
         }
       }
@@ -60,7 +60,7 @@ pub fn brief_definite(
     :diverges_at(_) | :diverges_at_infinity(_) => "DIVERGES\n"
     :converges(found) => {
       // If the pieces only converge together, the whole integral remains.
-      value = value_text(found, variable, limits) else problem_text(given, variable, limits)
+      value = value_text(found, notation, limits) else problem_text(given, notation, limits)
       "{value}{unsolved_tag(found.solution)}\n"
     }
   }

@@ -5,9 +5,7 @@ const check_title = "Check whether the denominator reaches zero between the limi
 
 fn Working.check_finds_poles(edit self, fraction: Fraction, poles: [Zero]) {
   @step(check_title)
-  @line(
-    "It does: {@notation.poly(fraction.bottom)} is zero at {places(poles, @notation.variable)}."
-  )
+  @line("It does: {@notation.poly(fraction.bottom)} is zero at {places(poles, @notation)}.")
   @line("The numerator isn't zero there, so the function blows up, and the area is unbounded.")
   @line("Subtracting the values of an antiderivative at the limits would give a wrong answer.")
 }
@@ -20,13 +18,13 @@ fn Working.check_passes(edit self, fraction: Fraction, check: ZeroCheck, limits:
   } else if check.poles_outside.is_empty() {
     @line("{denominator} has no real zeros.")
   } else {
-    @line("{denominator} is zero only at {places(check.poles_outside, @notation.variable)}.")
+    @line("{denominator} is zero only at {places(check.poles_outside, @notation)}.")
     @line("So it's never zero from {limits.from} to {limits.to}.")
   }
 
   if not check.holes.is_empty() {
     @line(
-      "The canceled factor is zero at {places(check.holes, @notation.variable)}, but a hole doesn't change the integral."
+      "The canceled factor is zero at {places(check.holes, @notation)}, but a hole doesn't change the integral."
     )
   }
 }
@@ -47,18 +45,19 @@ fn Working.check_infinity(edit self, fraction: Fraction, converges: Bool) {
 }
 
 // Names the zeros from left to right, as in "x = -√2, x = 0 and x ≈ 1.2599210499".
-fn places(points: [Zero], x: Str) -> Text {
+fn places(points: [Zero], notation: Notation) -> Text {
   var in_order = copy points
   in_order.sort_with((a, b) => a.is_before(b))
-  listed(in_order.map(point => place(point, x)))
+  listed(in_order.map(point => place(point, notation)))
 }
 
-fn place(point: Zero, x: Str) -> Text {
+fn place(point: Zero, notation: Notation) -> Text {
   Zero { base, bracket } = point
+  x = notation.variable
   match base.degree() {
     1 => "{x} = {base.root()}"
     // A base rises through its larger root, since its leading coefficient is positive.
-    2 => "{x} = {notation.quadratic_root(base, is_larger: zeros.sign_at(base, bracket.low) < 0)}"
+    2 => "{x} = {quadratic_root(base, is_larger: zeros.sign_at(base, bracket.low) < 0)}"
     else => "{x} ≈ {rounded(point)}"
   }
 }

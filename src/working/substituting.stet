@@ -13,7 +13,7 @@ fn Working.substitute(edit self, substituted: Substituted) {
 
   @step("Substitute {definition}")
   differential = "d{other.variable} = {grouped(own.poly(u.derivative()))} d{own.variable}"
-  @line("{differential}, so {before} = {problem_text(in_u, other.variable, none)}")
+  @line("{differential}, so {before} = {problem_text(in_u, other, none)}")
 
   @notation = other
   @split(in_u, substituted.integral.breakdown.parts)
