@@ -97,7 +97,7 @@ pub spec fn are_poles(poles: [Zero], piece: Piece, limits: Limits) -> Bool {
   }
 }
 
-pub fn examine(given: Fraction, limits: Limits, may_substitute: Bool = false) -> Outcome {
+pub fn examine(given: Fraction, limits: Limits, may_substitute: Bool) -> Outcome {
   // An integral only gets a value if the function is a polynomial plus a fraction whose denominator
   // is never zero between the limits, even at an irrational number.
   claim if result is :converges(found) {

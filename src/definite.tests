@@ -1,7 +1,7 @@
 import ./samples { Base, Sample, at, fraction_of }
 
 fn outcome(text: Str, from: Limit, to: Limit) -> Outcome {
-  examine(fraction_of(text), Limits { from, to })
+  examine(fraction_of(text), Limits { from, to }, may_substitute: false)
 }
 
 test "a pole makes the integral diverge, wherever it hides" {
@@ -74,8 +74,8 @@ fn End.limit(self) -> Limit {
 }
 
 fn value(sample: Sample, from: End, to: End) -> Ratio? {
-  :converges(found) =
-    examine(sample.fraction(), Limits { from: from.limit(), to: to.limit() }) else return none
+  limits = Limits { from: from.limit(), to: to.limit() }
+  :converges(found) = examine(sample.fraction(), limits, may_substitute: false) else return none
   found.evaluation?.approximation
 }
 
@@ -93,7 +93,7 @@ test "values pass their check, and add up across neighboring intervals" (
 
 test "a substitution doesn't change whether it diverges" (sample: Sample, from: End, to: End) {
   limits = Limits { from: from.limit(), to: to.limit() }
-  without = examine(sample.fraction(), limits)
+  without = examine(sample.fraction(), limits, may_substitute: false)
   allowed = examine(sample.fraction(), limits, may_substitute: true)
   expect if without is :converges(_) { allowed is :converges(_) } else { allowed == without }
 }

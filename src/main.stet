@@ -3,6 +3,7 @@ import cli
 import io
 import system
 import ./definite { Limits }
+import ./exercise { Exercise }
 import ./limit { Limit }
 import ./notation { Notation }
 import ./parse
@@ -42,52 +43,62 @@ fn read_limit(name: Str, text: Str) -> Limit {
   :finite(Ratio(value.top.coefficient(0), value.bottom.coefficient(0)))
 }
 
-fn solve(options: Options) -> Text {
-  // A limit that was given is never ignored.
-  claim if succeeds { (options.from is none) == (options.to is none) }
-  claim if succeeds and not options.brief {
-    if options.from is none {
-      working.indefinite(may_substitute: options.substitute) returned result
-    } else {
-      working.definite(may_substitute: options.substitute) returned result
-    }
-  }
-
-  claim if succeeds and options.brief {
-    if options.from is none {
-      working.brief_indefinite(may_substitute: options.substitute) returned result
-    } else {
-      working.brief_definite(may_substitute: options.substitute) returned result
-    }
+fn read_exercise(options: Options) -> Exercise {
+  // A limit or an option that was given is never ignored.
+  claim if succeeds {
+    (result.limits is none) == (options.from is none)
+      and (result.limits is none) == (options.to is none)
+      and result.may_substitute == options.substitute
   }
 
   formula = read_formula("the fraction", options.fraction.text(), :fraction)
-  notation = Notation { variable: formula.variable else "x" }
-  match (options.from, options.to) {
-    (none, none) => if options.brief {
-      working.brief_indefinite(formula.fraction, notation, options.substitute)
-    } else {
-      working.indefinite(formula.fraction, notation, options.substitute)
-    }
-    (some(from), some(to)) => {
-      limits = Limits { from: read_limit("--from", from.text()), to: read_limit("--to", to.text()) }
-      if options.brief {
-        working.brief_definite(formula.fraction, notation, limits, options.substitute)
-      } else {
-        working.definite(formula.fraction, notation, limits, options.substitute)
-      }
+  limits: Limits? = match (options.from, options.to) {
+    (none, none) => none
+    (some(from), some(to)) => Limits {
+      from: read_limit("--from", from.text()),
+      to: read_limit("--to", to.text()),
     }
     else => fail Refusal { message: "a definite integral needs both --from and --to" }
   }
+
+  Exercise {
+    given: formula.fraction,
+    notation: Notation { variable: formula.variable else "x" },
+    limits,
+    may_substitute: options.substitute,
+  }
+}
+
+// Returns all that's to be printed.
+fn respond(options: Options) -> Text {
+  claim succeeds == (read_exercise(options) succeeds)
+
+  // --brief only chooses how the exercise's result is written.
+  claim if succeeds {
+    if read_exercise(options) returns exercise {
+      if exercise.finding() returns finding {
+        result
+          == if options.brief {
+            working.brief(exercise, finding)
+          } else {
+            working.full(exercise, finding)
+          }
+      }
+    }
+  }
+
+  exercise = read_exercise(options)
+  finding = exercise.finding()
+  if options.brief { working.brief(exercise, finding) } else { working.full(exercise, finding) }
 }
 
 pub fn main() -> u8 {
   // The working is printed whole and unchanged.
-  claim before io.write_stdout(output) { solve returned output }
-  claim after solve returned _ { io.write_stdout called }
+  claim before io.write_stdout(output) { respond returned output }
+  claim after respond returned _ { io.write_stdout called }
 
   options = cli.read<Options>("partfrac", reject_repeats: true) catch e { return cli.report(e) }
-  output = solve(options) catch e {
+  output = respond(options) catch e {
     return io.report(2, "partfrac: {system.unquoted_line(e.message)}")
   }
 

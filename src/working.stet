@@ -1,4 +1,5 @@
-// Sets out a solution in numbered steps. The mathematics is done elsewhere.
+// Writes out an exercise's result, in numbered steps or on one line. The mathematics is done
+// elsewhere.
 part working/splitting
 part working/integrating
 part working/substituting
@@ -8,8 +9,9 @@ part working/brief
 
 import ./decimal
 import ./decompose { Decomposition, Simple }
-import ./definite { Convergent, Limits, Outcome, Zero, ZeroCheck, examine }
+import ./definite { Convergent, Limits, Outcome, Zero, ZeroCheck }
 import ./exact { Exact }
+import ./exercise { Exercise, Finding }
 import ./factor { Factor, product }
 import ./fraction { Fraction }
 import ./integers { one }
@@ -20,7 +22,7 @@ import ./piece { Piece }
 import ./poly { Poly }
 import ./ratio { Ratio }
 import ./ratio_poly { RatioPoly }
-import ./solution { Solution, Substituted, solve }
+import ./solution { Solution, Substituted }
 import ./substitution { Substitution }
 import ./zeros
 
@@ -31,66 +33,58 @@ type Working {
   letters: List<Text> = [],  // These have been used for unknowns, in either variable.
 }
 
-pub fn indefinite(given: Fraction, notation: Notation, may_substitute: Bool = false) -> Text {
-  // The working ends with the answer for the integral that passed its checks.
-  claim if solve(given, may_substitute) returns found {
-    ["C", "K"].any(
-      constant => result.ends_with(
-        heading
-          + indefinite_answer(problem_text(given, notation, none), found, notation, constant)
-          + "\n"
+pub fn full(exercise: Exercise, finding: Finding) -> Text {
+  // The working ends with the answer for what was found.
+  claim {
+    Exercise { given, notation, .. } = exercise
+    problem = problem_text(given, notation, exercise.limits)
+    match finding {
+      :indefinite(found) => ["C", "K"].any(
+        constant => result.ends_with(
+          heading + indefinite_answer(problem, found, notation, constant) + "\n"
+        )
       )
-    )
+      :definite(limits, outcome) =>
+        result.ends_with(heading + definite_answer(problem, outcome, notation, limits) + "\n")
+    }
   }
 
-  problem = problem_text(given, notation, none)
-  var working = Working { notation, text: "{problem}\n" }
-  working.cancel(given)
-
-  found = solve(given, may_substitute)
-  working.work_out(given.in_lowest_terms(), found)
-
-  constant = if working.letters.has("C") { "K" } else { "C" }
-  "{working.text}{heading}{indefinite_answer(problem, found, notation, constant)}\n"
-}
-
-pub fn definite(
-  given: Fraction,
-  notation: Notation,
-  limits: Limits,
-  may_substitute: Bool = false,
-) -> Text {
-  // The working ends with the answer for what `examine` found.
-  claim if examine(given, limits, may_substitute) returns outcome {
-    result.ends_with(
-      heading
-        + definite_answer(problem_text(given, notation, limits), outcome, notation, limits)
-        + "\n"
-    )
-  }
-
-  problem = problem_text(given, notation, limits)
+  Exercise { given, notation, .. } = exercise
+  problem = problem_text(given, notation, exercise.limits)
   var working = Working { notation, text: "{problem}\n" }
   working.cancel(given)
 
   fraction = given.in_lowest_terms()
-  outcome = examine(given, limits, may_substitute)
-  match outcome {
-    :no_length => {}
-    :diverges_at(poles) => working.check_finds_poles(fraction, poles)
-    :diverges_at_infinity(zero_check) => {
-      working.check_passes(fraction, zero_check, limits)
-      working.check_infinity(fraction, converges: false)
+  answer = match finding {
+    :indefinite(found) => {
+      working.work_out(fraction, found)
+      constant = if working.letters.has("C") { "K" } else { "C" }
+      indefinite_answer(problem, found, notation, constant)
     }
-    :converges(found) => {
-      working.check_passes(fraction, found.zero_check, limits)
-      if not limits.are_finite() { working.check_infinity(fraction, converges: true) }
-      working.work_out(fraction, found.solution)
-      working.evaluate(found, limits)
+    :definite(limits, outcome) => {
+      working.work_out_definite(fraction, outcome, limits)
+      definite_answer(problem, outcome, notation, limits)
     }
   }
 
-  "{working.text}{heading}{definite_answer(problem, outcome, notation, limits)}\n"
+  "{working.text}{heading}{answer}\n"
+}
+
+fn Working.work_out_definite(edit self, fraction: Fraction, outcome: Outcome, limits: Limits) {
+  match outcome {
+    :no_length => {}
+    :diverges_at(poles) => @check_finds_poles(fraction, poles)
+    :diverges_at_infinity(zero_check) => {
+      @check_passes(fraction, zero_check, limits)
+      @check_infinity(fraction, converges: false)
+    }
+    :converges(found) => {
+      @check_passes(fraction, found.zero_check, limits)
+      if not limits.are_finite() { @check_infinity(fraction, converges: true) }
+      @work_out(fraction, found.solution)
+      @evaluate(found, limits)
+    }
+  }
 }
 
 fn Working.work_out(edit self, fraction: Fraction, found: Solution) {

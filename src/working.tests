@@ -1,8 +1,18 @@
 import ./samples { Sample, at, fraction_of }
 
-const plain_x = Notation { variable: "x" }
+fn exercise_of(text: Str, take limits: Limits?, may_substitute: Bool) -> Exercise {
+  Exercise {
+    given: fraction_of(text),
+    notation: Notation { variable: "x" },
+    limits,
+    may_substitute,
+  }
+}
 
-fn shown(text: Str) -> Text { indefinite(fraction_of(text), plain_x) }
+fn shown(text: Str, limits: Limits? = none, may_substitute: Bool = false) -> Text {
+  exercise = exercise_of(text, limits, may_substitute)
+  full(exercise, exercise.finding())
+}
 
 test "the working divides, factors and solves for the numerators" {
   expect shown("(x^4 - 2x^2 + 4x + 1)/(x^3 - x^2 - x + 1)").starts_with("""
@@ -107,9 +117,9 @@ const not_in_a_name = ascii_set_where(c => c is not 'A'..='Z' | 'a'..='z' | '_')
 
 test "a letter that was an unknown never stands for anything else" {
   count = each(2..=25)
-  fraction = fraction_of("1/(x^{count - 1}(x + 1))")
+  fraction = "1/(x^{count - 1}(x + 1))"
   limits = Limits { from: at(1), to: :infinity }
-  for working in [indefinite(fraction, plain_x), definite(fraction, plain_x, limits)] {
+  for working in [shown(fraction), shown(fraction, limits)] {
     (solving, integrating) = working.cut_text("Integrate each piece")
     later = capitals(integrating else "")
     expect later.size > 0
@@ -117,7 +127,7 @@ test "a letter that was an unknown never stands for anything else" {
   }
 }
 
-fn substituted(text: Str) -> Text { indefinite(fraction_of(text), plain_x, may_substitute: true) }
+fn substituted(text: Str) -> Text { shown(text, may_substitute: true) }
 
 test "a substitution for the whole fraction comes after canceling, in place of splitting" {
   expect substituted("(2x^4 + x)/(x^2(x^3 + 2))") == """
@@ -166,7 +176,7 @@ test "the constant is K if C was an unknown in either variable" {
 }
 
 fn substituted_between(text: Str, take from: Limit, take to: Limit) -> Text {
-  definite(fraction_of(text), plain_x, Limits { from, to }, may_substitute: true)
+  shown(text, Limits { from, to }, may_substitute: true)
 }
 
 test "after a substitution, limits may be reversed, negative or infinite" {
@@ -192,13 +202,12 @@ test "a brief result is one line with no indent" (
   to: i8?,
   may_substitute: Bool,
 ) {
-  given = sample.fraction()
   limits = Limits { from: at(from), to: to.map(x => at(x)) else :infinity }
-  for output in [
-    brief_indefinite(given, plain_x, may_substitute),
-    brief_definite(given, plain_x, limits, may_substitute),
+  for exercise in [
+    exercise_of(sample.text(), none, may_substitute),
+    exercise_of(sample.text(), limits, may_substitute),
   ] {
-    (line, rest) = output.cut('\n')
+    (line, rest) = brief(exercise, exercise.finding()).cut('\n')
     expect not line.is_empty() and line == line.trim() and rest == ""
   }
 }
