@@ -81,6 +81,16 @@ test "what isn't a ratio of polynomials is refused" {
   expect refusal("(".repeat(5000)).ends_with("this is nested too deeply")
 }
 
+test "line breaks are reported first, then points, and then the rest from left to right" {
+  expect_refused("2. x", "\n+ 1", "line")
+  expect_refused("0.(3) + 2", ". x", "point")
+  expect_refused("1/0 + 2", "·5 + 2.", "point")
+  expect_refused("1/", "0 + 0.(3)", "zero")
+  expect_refused("", ".(3) + 1/0", "repeating")
+  expect_refused("x", ".(3)", "expected an operator")
+  expect_refused("x^", "2.(3)", "integer")
+}
+
 table Token | text: Str {
   x         | "x"
   y         | "y"
