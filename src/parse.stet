@@ -1,4 +1,15 @@
 // Reads a fraction as a person would type it, such as (3x^2 + 1)/(x(x - 1)^2).
+//
+// Each rule of this grammar has a method, and each refusal has a function in parse/refusals.stet.
+//
+//   sum          = product, and then any more that each start with + or -
+//   product      = signed_power {("*" | "·" | "×" | "/") signed_power | power}
+//   signed_power = {"+" | "-"} power
+//   power        = atom [("^" | "**") exponent]
+//   exponent     = {"+" | "-"} digits, with or without parentheses
+//   atom         = "(" sum ")" | "[" sum "]" | number | letter
+part parse/refusals
+
 import big { Integer }
 import scan
 import system
@@ -19,7 +30,6 @@ pub type Role = fraction | limit
 type Parser { input: scan.Scanner, role: Role, variable: Text? = none }
 
 const digits = ascii_set("0123456789")
-const line_ends = ascii_set("\n\r")
 
 // Each line end has only blank space before it, or only blank space after it.
 spec fn is_on_one_line(text: Str) -> Bool {
@@ -41,52 +51,9 @@ pub fn formula(text: Str, role: Role = :fraction) -> Formula {
   // Text that's pasted from a document has this minus. It stays one character, for the columns.
   plain = text.replace("−", "-")
   var parser = Parser { input: scan.new(plain), role }
-  fraction = parser.sum() catch TooDeep(_) { fail parser.mistake("this is nested too deeply") }
+  fraction = parser.sum() catch TooDeep(_) { fail parser.too_deep() }
   if parser.input.skip_to_token() is not none { fail parser.unexpected("an operator") }
   Formula { fraction, variable: parser.variable }
-}
-
-// The lines of a stacked fraction would be multiplied, or its bar read as minus signs.
-fn check_one_line(text: Str) {
-  claim succeeds == is_on_one_line(text)
-
-  start = text.size - text.trim_start().size
-  if text.trim().bytes.find_in(line_ends) is some(at) {
-    fail mistake_in(
-      text,
-      start + at,
-      "the text goes on after a line break. Type it on one line, with a fraction as (top)/(bottom)",
-    )
-  }
-}
-
-// On a sheet, 2. may be an exercise's number, and 2·5 may be a decimal.
-fn check_points(text: Str) {
-  var input = scan.new(text), has_digit_before = false
-  while input.next() is some(mark) {
-    start = input.offset() - mark.utf8_size()
-    has_digit_after = input.peek_byte() is some('0'..='9')
-
-    // Parser.number has a better message for 0.(3).
-    if mark == '.' and not has_digit_after and not starts_with_enclosed_digits(input.rest) {
-      fail mistake_in(
-        text,
-        start,
-        "a decimal point needs a digit right after it. Write a number as 2 or 2.0, and leave out "
-          + "an exercise's number",
-      )
-    }
-
-    if mark == '·' and has_digit_before and has_digit_after {
-      fail mistake_in(
-        text,
-        start,
-        "between digits, · may be a decimal point. Write . for a decimal, or * to multiply",
-      )
-    }
-
-    has_digit_before = mark.is_digit()
-  }
 }
 
 fn Parser.sum(edit self) -> Fraction {
@@ -99,7 +66,7 @@ fn Parser.sum(edit self) -> Fraction {
 
     start = @input.offset()
     term = @product()
-    total = size.sum(total, term) catch e { fail @mistake_at(start, e.message()) }
+    total = size.sum(total, term) catch e { fail @too_large(start, e) }
   }
 
   total
@@ -122,28 +89,13 @@ fn Parser.product(edit self) -> Fraction {
       divisor_start = @token_start()
       @reciprocal(@signed_power(), divisor_start)
     } else if next is '(' | '[' | 'a'..='z' {
-      // As a limit, 1 (1/2) may be one and a half.
-      if @role == :limit {
-        fail @mistake(
-          "a product in a limit needs a sign. Write * to multiply, or a mixed number as a "
-            + "fraction, such as 3/2"
-        )
-      }
-
-      // People disagree about whether 1/2x is x/2 or 1/(2x), so neither is assumed.
-      if follows_division {
-        fail @mistake(
-          "is this part of the denominator? Put the whole denominator in parentheses, "
-            + "or write * before this"
-        )
-      }
-
+      @check_side_by_side(follows_division)
       @power()
     } else {
       return total
     }
 
-    total = size.product(total, factor) catch e { fail @mistake_at(start, e.message()) }
+    total = size.product(total, factor) catch e { fail @too_large(start, e) }
   }
 }
 
@@ -172,37 +124,26 @@ fn Parser.power(edit self) -> Fraction {
   base = @atom()
   if not (@input.eat_token("^") or @input.eat_token("**")) { return base }
 
+  (is_negative, exponent) = @exponent()
+  factor = if is_negative { @reciprocal(base, start) } else { base }
+  size.raised(factor, exponent) catch e { fail @too_large(start, e) }
+}
+
+// Returns whether the exponent is negative, and its size.
+fn Parser.exponent(edit self) -> (Bool, Exponent) {
   is_enclosed = @input.eat_token("(")
   is_negative = @eat_signs()
-  exponent_start = @token_start()
+  start = @token_start()
   written = @input.eat_word(digits)
   has_more = @input.rest.starts_with(".") or (is_enclosed and not @input.eat_token(")"))
-  if written.is_empty() or has_more {
-    fail @mistake_at(exponent_start, "an exponent has to be an integer")
-  }
+  if written.is_empty() or has_more { fail @exponent_not_integer(start) }
 
-  exponent =
-    read_exponent(written) else fail @mistake_at(exponent_start, TooLarge.exponent.message())
-
-  // x^3/2 is half of x^3, as in the answers, but nobody writes x^1/2 for half of x.
-  if exponent == 1 and not is_enclosed and starts_with_division_by_number(@input.rest) {
-    fail @mistake_at(
-      exponent_start,
-      "this looks like a root, which can't be used. To divide, put the exponent in "
-        + "parentheses, as in ^(1)/2",
-    )
-  }
-
-  factor = if is_negative { @reciprocal(base, start) } else { base }
-  size.raised(factor, exponent) catch e { fail @mistake_at(start, e.message()) }
+  exponent = read_exponent(written) else fail @too_large(start, :exponent)
+  if not is_enclosed { @check_not_root(exponent, start) }
+  (is_negative, exponent)
 }
 
 fn read_exponent(written: Str) -> Exponent? { Exponent.of(try written.to_int()) }
-
-fn starts_with_division_by_number(text: Str) -> Bool {
-  var ahead = scan.new(text)
-  ahead.eat_token("/") and ahead.skip_to_token() is some('0'..='9' | '.')
-}
 
 fn Parser.atom(edit self) -> Fraction {
   claim if succeeds { size.fits(result) }
@@ -216,7 +157,7 @@ fn Parser.atom(edit self) -> Fraction {
     else => fail @unexpected("a number, a lowercase letter or (")
   }
 
-  size.checked(found) catch e { fail @mistake_at(start, e.message()) }
+  size.checked(found) catch e { fail @too_large(start, e) }
 }
 
 fn Parser.group(edit self, open: Str, close: Str) -> Fraction {
@@ -232,63 +173,26 @@ fn Parser.number(edit self) -> Ratio {
   whole = @input.eat_while(digits)
   has_point = @input.eat(".")
   places = @input.eat_while(digits)
-  if has_point and starts_with_enclosed_digits(@input.rest) {
-    fail @mistake_at(
-      start,
-      "this looks like a repeating decimal. Write a fraction, or a * before the ( to multiply",
-    )
-  }
+  if has_point { @check_not_repeating(start) }
 
   top = Integer.parse_decimal(whole + places, system.no_limit)
-    else panic("check_points refuses a point on its own")
+    else fail bare_point(@input.text, start)
   Ratio(top, Integer.from_int(10).pow(places.size))
-}
-
-fn starts_with_enclosed_digits(text: Str) -> Bool {
-  var ahead = scan.new(text)
-  ahead.eat("(") and not ahead.eat_while(digits).is_empty() and ahead.eat(")")
 }
 
 fn Parser.letter(edit self) -> Fraction {
   letter: Text = @input.rest.first_bytes(1)
-
-  // Whoever writes e means 2.718… or a power of ten, as in 1e-3.
-  if letter == "e" {
-    fail @mistake("only a ratio of polynomials is accepted, so e can't be used")
-  }
-
-  if @variable is some(variable) and variable != letter {
-    fail @mistake(
-      "only a ratio of polynomials in one variable is accepted, but this has both "
-        + "{variable} and {letter}"
-    )
-  }
-
+  @check_letter(letter)
   _ = @input.eat(letter)
   @variable = letter
   Fraction(Poly.of([1, 0]), Poly.of([1]))
 }
 
 fn Parser.reciprocal(self, divisor: Fraction, start: Size) -> Fraction {
-  divisor.reciprocal() else fail @mistake_at(start, "this divides by zero")
+  divisor.reciprocal() else fail @divides_by_zero(start)
 }
 
 fn Parser.token_start(edit self) -> Size {
   _ = @input.skip_to_token()
   @input.offset()
-}
-
-fn Parser.unexpected(self, wanted: Str) -> Mistake {
-  found = if @input.peek() is some(next) { "found {next}" } else { "the text ended" }
-  @mistake("expected {wanted}, but {found}")
-}
-
-fn Parser.mistake(self, message: Str) -> Mistake { @mistake_at(@input.offset(), message) }
-
-fn Parser.mistake_at(self, offset: Size, message: Str) -> Mistake {
-  mistake_in(@input.text, offset, message)
-}
-
-fn mistake_in(text: Str, offset: Size, message: Str) -> Mistake {
-  Mistake { message, column: text.first_bytes(offset).char_count() + 1 }
 }
