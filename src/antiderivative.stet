@@ -75,7 +75,7 @@ pub fn Antiderivative.compose(self, inner: Poly) -> Antiderivative {
 fn compose_factor(factor: Factor, inner: Poly) -> Factor {
   base = factor.base.compose(inner)
   if base == Poly.power_of_x(base.degree()) {
-    Factor { base: Poly.power_of_x(1), power: factor.power * base.degree() }
+    Factor { base: Poly.x(), power: factor.power * base.degree() }
   } else {
     Factor { base, power: factor.power }
   }

@@ -17,13 +17,13 @@ test "each kind of term has the derivative that a table gives" {
   )
 
   factors: List<Factor> = [Factor { base: Poly.of([1, 0, 1]), power: 2 }]
-  fraction = Antiderivative.of_fraction(Piece { top: RatioPoly(Poly.of([1, 0])), factors })
+  fraction = Antiderivative.of_fraction(Piece { top: RatioPoly(Poly.x()), factors })
   expect has_derivative(fraction, "(1 - 3x^2)/(x^2 + 1)^3")
 }
 
 test "like terms are collected, and dropped if they cancel" {
-  var total = Antiderivative.of_term(Ratio.of(1), :log(Poly.of([1, 0])))
-  total.add(Antiderivative.of_fraction(Piece { top: RatioPoly(Poly.of([1, 0])) }))
+  var total = Antiderivative.of_term(Ratio.of(1), :log(Poly.x()))
+  total.add(Antiderivative.of_fraction(Piece { top: RatioPoly(Poly.x()) }))
   once = copy total
   total.add(once)
   expect total.terms.size == 1 and total.fractions.size == 1 and has_derivative(total, "2 + 2/x")

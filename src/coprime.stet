@@ -57,7 +57,7 @@ fn Combination.modulo(self, divisor: Combination) -> Combination {
 expect are_coprime(Poly.of([1, 0, -2]), Poly.of([3, 1]))
 expect are_coprime(Poly.of([5]), Poly.of([1, 0, 0, -2]))
 expect not are_coprime(Poly.of([1, 0, 0, 0, -4]), Poly.of([1, 0, -2, 0]))
-expect not are_coprime(Poly.of([]), Poly.of([1, 0]))
+expect not are_coprime(Poly.of([]), Poly.x())
 
 test "the check passes just when there's no common factor" (
   a: [i8; 4],

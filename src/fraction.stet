@@ -85,7 +85,7 @@ pub fn Fraction.in_lowest_terms(self) -> Fraction {
 }
 
 test "a sum is taken over the lowest common denominator" {
-  sum = Fraction(Poly.of([1]), Poly.of([1, 0])).add(Fraction(Poly.of([1]), Poly.of([2, 0, 0])))
+  sum = Fraction(Poly.of([1]), Poly.x()).add(Fraction(Poly.of([1]), Poly.of([2, 0, 0])))
   expect sum == Fraction(Poly.of([2, 1]), Poly.of([2, 0, 0]))
 }
 

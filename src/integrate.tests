@@ -8,7 +8,7 @@ test "1/(x^2 + x + 1) gives (2√3/3) arctan((2x + 1)/√3)" {
 
 test "a piece that can't be split adds nothing to what's solved" {
   found = integrate(fraction_of("1/x + 1/(x^4 + 1)"))
-  expect found.solved == Antiderivative.of_term(Ratio.of(1), :log(Poly.of([1, 0])))
+  expect found.solved == Antiderivative.of_term(Ratio.of(1), :log(Poly.x()))
   expect found.unsolved is not none
 }
 

@@ -185,7 +185,7 @@ fn Parser.letter(edit self) -> Fraction {
   @check_letter(letter)
   _ = @input.eat(letter)
   @variable = letter
-  Fraction(Poly.of([1, 0]), Poly.of([1]))
+  Fraction(Poly.x(), Poly.of([1]))
 }
 
 fn Parser.reciprocal(self, divisor: Fraction, start: Size) -> Fraction {

@@ -42,6 +42,8 @@ pub fn Poly.of(coefficients: [Int]) -> Poly {
 
 pub fn Poly.power_of_x(exponent: Size) -> Poly { Poly(List.filled(exponent, zero) + [copy one]) }
 
+pub fn Poly.x() -> Poly { Poly.power_of_x(1) }
+
 pub fn Poly.is_zero(self) -> Bool { @coefficients.is_empty() }
 
 // The degree of the zero polynomial is -1.

@@ -66,7 +66,7 @@ fn Integrand.fraction(self) -> Fraction {
 
 // These two keep a fraction in lowest terms, without the cost of Euclid's algorithm.
 fn times_x(fraction: Fraction) -> Fraction {
-  x = Poly.power_of_x(1)
+  x = Poly.x()
   if fraction.bottom.coefficient(0).is_zero() {
     Fraction(fraction.top, fraction.bottom.without_factor(x))
   } else {
@@ -75,7 +75,7 @@ fn times_x(fraction: Fraction) -> Fraction {
 }
 
 fn over_x(fraction: Fraction) -> Fraction {
-  x = Poly.power_of_x(1)
+  x = Poly.x()
   if fraction.top.coefficient(0).is_zero() {
     Fraction(fraction.top.without_factor(x), fraction.bottom)
   } else {

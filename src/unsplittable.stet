@@ -33,7 +33,7 @@ pub fn is_unsplittable(poly: Poly) -> Bool {
   claim if result { has_no_simple_factor(poly) }
 
   bound = factor_bound(poly) else return false
-  times_x = poly.mul(Poly.of([1, 0]))
+  times_x = poly.mul(Poly.x())
   var precision = bound.shl(32)
   loop {
     // The roots only suggest what to look at, so nothing here depends on their being right.

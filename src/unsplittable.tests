@@ -18,7 +18,7 @@ test "a linear or quadratic factor doesn't, however large it is" {
 test "nothing is ruled out by a wrong or missing suggestion" {
   poly = Poly.of([1, 0, 0, 0, 1])
   bound = factor_bound(poly) else panic("0 and 1 aren't roots")
-  found = modular_roots.find(poly.mul(Poly.of([1, 0])), bound.shl(32))
+  found = modular_roots.find(poly.mul(Poly.x()), bound.shl(32))
   lifts = found.quadratics()
   wrong = lifts.map(lift => Quadratic { ..lift, c: lift.c.add_int(found.prime) })
   expect rules_out(poly, bound, found.prime, found.exponent, lifts)

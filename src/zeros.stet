@@ -85,7 +85,9 @@ pub fn find(poly: Poly, low: Limit, high: Limit) -> List<Bracket> {
     proof order_is_transitive(low, left, right)
     signs = signs_between(poly, left, right)
     right_sign = sign_at(poly, right)
-    if sign * right_sign > 0 and is_proper(left, right) and signs.all(each => each == sign) {
+    if sign * right_sign > 0
+        and suits_rule_of_signs(left, right)
+        and signs.all(each => each == sign) {
       spec next = clearance(poly, left, right)
       proof if left != low and found.is_empty() {
         intervals_join(poly, sign, n, next, low, left, right)
@@ -148,7 +150,7 @@ pub fn Bracket.narrow(edit self, poly: Poly) {
 }
 
 // The substitution covers an interval that has some length and at least one finite end.
-fn is_proper(low: Limit, high: Limit) -> Bool {
+fn suits_rule_of_signs(low: Limit, high: Limit) -> Bool {
   claim result == (gap(low, high) > 0)
 
   low.top().mul(high.bottom()).compare(high.top().mul(low.bottom())) < 0

@@ -16,7 +16,7 @@ fn Working.split(edit self, fraction: Fraction, parts: Decomposition) {
   fractions = parts.pieces().filter(piece => not piece.factors.is_empty())
   if fractions.has(parts.proper) { return }  // It's a single piece already.
   unknowns = @set_up(parts.proper, fractions)
-  @solve(parts.proper, unknowns)
+  @find_numerators(parts.proper, unknowns)
 
   @step("Write out the pieces, which add back to the fraction exactly")
   @line(@notation.fraction(fraction))
@@ -35,7 +35,7 @@ fn Working.factor(edit self, denominator: Poly, parts: Decomposition) {
   factors = parts.proper.factors
 
   // There's nothing to show for a linear denominator, or for one such as 5x^2.
-  is_one_term = factors is [only] and only.base == Poly.power_of_x(1)
+  is_one_term = factors is [only] and only.base == Poly.x()
   if denominator.degree() == 1 or is_one_term { return }
 
   @step("Factor the denominator")
@@ -70,7 +70,7 @@ fn Working.set_up(edit self, proper: Piece, pieces: [Piece]) -> List<Unknown> {
       unknowns.push(Unknown {
         name,
         value: piece.top.coefficient(power),
-        multiplier: Poly.of([1, 0]).pow(power).mul(multiplier),
+        multiplier: Poly.power_of_x(power).mul(multiplier),
       })
     }
 
@@ -110,7 +110,7 @@ fn factors_beside(piece: Piece, proper: Piece) -> List<Factor> {
   others.filter(other => other.power > 0)
 }
 
-fn Working.solve(edit self, proper: Piece, unknowns: [Unknown]) {
+fn Working.find_numerators(edit self, proper: Piece, unknowns: [Unknown]) {
   @step("Solve for the numerators")
   x = copy @notation.variable
   top = proper.top.top
