@@ -415,7 +415,6 @@ proof fn no_split_is_left(search: Search, lead_inverse: Int, split: Split) {
     factor_divides(f, split, -1, g.u, g.v, m)
     prove split.item(-2) == 0 and split.item(-3) == 0
     spec left = remainder(f, -1, g.u, g.v)
-    prove left.vanishes(m)
 
     spec b = g.u.floor_mod(prime)
     spec c = g.v.floor_mod(prime)

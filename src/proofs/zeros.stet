@@ -146,7 +146,6 @@ proof fn gap_cancels(width: Int, bottom: Int, bottoms: Int, larger: Int, value: 
   claim bottoms.power(degree) * value >= bottom.power(degree)
 
   power_grows_with_base(width * bottom, bottoms * larger, degree)
-  power_of_product(width, bottom, degree)
   power_of_product(bottoms, larger, degree)
 }
 
