@@ -3,17 +3,19 @@
 import random
 from collections import Counter
 
-from program import run
+from checking import expect_kinds
+from program import cut_at_answer, run
 from substitutable import draw_fraction
 
 LIMITS = ["-inf", "-7", "-1/2", "0", "1", "2.5", "9", "inf"]
+TAGS = [" (UNSOLVED)", " (UNSOLVED: add --substitute)"]
 checked = Counter()
 
 
 def cut_out(working):
     """Returns the kind of answer, its result, and the tag that should follow that."""
-    answer, *notes = working.split("\nAnswer\n   ")[1].splitlines()
-    tag = ["", " (UNSOLVED)", " (UNSOLVED: add --substitute)"][len(notes)]
+    _, answer, notes = cut_at_answer(working)
+    tag = ["", *TAGS][len(notes)]
     problem, rest = answer.split(" dx ", 1)
     if rest.startswith("DIVERGES: "):
         return "pole" if "blows up" in rest else "too slow", "DIVERGES", tag
@@ -38,5 +40,7 @@ for _ in range(300):
             assert ("∫" in line) == bool(tag), (arguments, line)
             checked[kind, tag] += 1
 
-# Three kinds never have a tag. The other four come with either tag, and three of those without one.
-assert len(checked) == 14, checked
+results = ["value", "terms and C", "terms and K"]
+untagged = [(kind, "") for kind in [*results, "pole", "too slow", "equal limits"]]
+tagged = [(kind, tag) for kind in [*results, "not separately"] for tag in TAGS]
+expect_kinds(checked, untagged + tagged, at_least=1)

@@ -7,8 +7,9 @@ from collections import Counter
 from decimal import Decimal
 from fractions import Fraction
 
+from checking import expect_kinds, showing
 from polynomials import add, derivative, divide, gcd, multiply, zero_counter
-from program import run
+from program import cut_at_answer, run
 from substitutable import draw_fraction
 
 HINT = "   A substitution would solve it: add --substitute.\n"
@@ -99,11 +100,13 @@ def check(top, bottom, without, output):
     if whole:
         assert without.startswith(before) and set(re.findall(r"^\d+\. (\w+)", before, re.M)) <= {"Cancel"}
     else:
-        assert before == without.split("\nAnswer")[0].replace("stays unsolved", "needs a substitution")
+        steps, _, _ = cut_at_answer(without)
+        assert before == steps.replace("stays unsolved", "needs a substitution")
     numbers = re.findall(r"^(\d+)\. ", output, re.M)
     assert numbers == [str(n + 1) for n in range(len(numbers))]
 
-    for bracket, inside in re.findall(r"ln([(|])([-+\dx^ ]+)[)|]", output.split("\nAnswer")[1]):
+    _, answer, _ = cut_at_answer(output)
+    for bracket, inside in re.findall(r"ln([(|])([-+\dx^ ]+)[)|]", answer):
         has_zero = zero_counter(read_poly(inside))(Decimal("-inf"), Decimal("inf")) > 0
         assert (bracket == "|") == has_zero and not re.fullmatch(r"x\^\d+", inside)
         checked["bars" if has_zero else "no bars"] += 1
@@ -114,10 +117,8 @@ rng = random.Random(1)
 for _ in range(400):
     text, top, bottom = draw_fraction(rng)
     without, output = run(text), run(text, "--substitute")
-    try:
+    with showing(text, without, output):
         checked[check(*lowest_terms(top, bottom), without, output)] += 1
-    except Exception:
-        print(text, without, output, sep="\n")
-        raise
 
-assert len(checked) == 8 and min(checked.values()) >= 10, checked
+rules = ["g for the whole", "x^k for the whole", "g for the piece", "x^k for the piece"]
+expect_kinds(checked, [*rules, "not needed", "unsolved", "bars", "no bars"], at_least=10)

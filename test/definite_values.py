@@ -10,11 +10,13 @@ import re
 from collections import Counter
 from decimal import Decimal
 
+from checking import expect_kinds, showing
 from polynomials import divide, gcd, multiply, written, zero_counter
-from program import function, number, run, stands_for
+from program import cut_at_answer, function, number, read_value, run, stands_for
 from substitutable import draw_fraction
 
 INFINITY = Decimal("inf")
+INTERVALS = ["finite", "half line", "whole line"]
 checked = Counter()
 
 
@@ -68,7 +70,7 @@ def check(text, top, bottom, start, end, answer):
         assert all(low <= x <= high and count_poles(x - near / 2, x + near / 2) for x in map(Decimal, points))
         return "pole"
 
-    limits = ["finite", "half line", "whole line"][start.is_infinite() + end.is_infinite()]
+    limits = INTERVALS[start.is_infinite() + end.is_infinite()]
     if limits != "finite" and len(top) + 2 > len(bottom):
         assert answer.endswith("DIVERGES: the function doesn't die away fast enough at infinity.")
         return "too slow"
@@ -76,13 +78,13 @@ def check(text, top, bottom, start, end, answer):
         assert limits != "finite"
         return "not separately"
 
-    exact, _, approximate = answer.split(" dx = ", 1)[1].partition(" ≈ ")
-    value = number(re.sub(r"∫ from .* dx", "0", exact))
+    value, unsolved, approximate = read_value(answer)
     expected = area(function(text), start, end)
-    if unsolved := re.search(r"∫ from (\S+) to (\S+) of (.*) dx", exact):
-        value += area(function(unsolved[3]), printed_limit(unsolved[1]), printed_limit(unsolved[2]))
+    if unsolved:
+        printed_start, printed_end, integrand = unsolved
+        value += area(function(integrand), printed_limit(printed_start), printed_limit(printed_end))
         assert not approximate
-    elif not re.fullmatch(r"-?\d+", exact):
+    elif not re.search(r" dx = -?\d+$", answer):
         # The slack allows for a value that's exactly halfway between two decimals.
         least, most = stands_for(approximate)
         assert least - Decimal("1e-25") < expected < most + Decimal("1e-25")
@@ -134,18 +136,15 @@ for _ in range(1000):
     if start == end:
         continue
     output = run(text, "--from", typed_start, "--to", typed_end)
-    try:
-        answer, *notes = output.split("\nAnswer\n")[1].splitlines()
+    with showing(text, typed_start, typed_end, output):
+        _, answer, notes = cut_at_answer(output)
         kind = check(text, top, bottom, start, end, answer)
         is_unsolved = kind in ["unsolved", "not separately"]
         has_hint = is_unsolved and "UNSOLVED" not in run(text, "--from", typed_start, "--to", typed_end, "--substitute")
         assert [note.split()[0] for note in notes] == ["UNSOLVED:"] * is_unsolved + ["A"] * has_hint
         checked[kind] += 1
-    except Exception:
-        print(text, typed_start, typed_end, output, sep="\n")
-        raise
 
-assert len(checked) == 7 and min(checked.values()) >= 10, checked
+expect_kinds(checked, [*INTERVALS, "pole", "too slow", "unsolved", "not separately"], at_least=10)
 
 checked.clear()
 for _ in range(1200):
@@ -157,16 +156,14 @@ for _ in range(1200):
         continue
     arguments = [text, "--from", typed_start, "--to", typed_end]
     without, output = run(*arguments), run(*arguments, "--substitute")
-    try:
-        kind = check(text, top, bottom, start, end, output.split("\nAnswer\n")[1].splitlines()[0])
+    with showing(*arguments, output):
+        _, answer, _ = cut_at_answer(output)
+        kind = check(text, top, bottom, start, end, answer)
         if without.endswith("add --substitute.\n"):
-            assert kind in ["finite", "half line", "whole line"] and "UNSOLVED" not in output
+            assert kind in INTERVALS and "UNSOLVED" not in output
             checked["only together" if "don't converge separately" in without else kind] += 1
         else:
             assert output == without
             checked["unchanged"] += 1
-    except Exception:
-        print(*arguments, output, sep="\n")
-        raise
 
-assert len(checked) == 5 and min(checked.values()) >= 10, checked
+expect_kinds(checked, [*INTERVALS, "only together", "unchanged"], at_least=10)

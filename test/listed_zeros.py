@@ -11,6 +11,7 @@ from collections import Counter
 from decimal import Decimal
 from fractions import Fraction
 
+from checking import expect_kinds, showing
 from polynomials import divide, gcd, multiply, written, zero_counter
 from program import number, run, stands_for
 
@@ -70,7 +71,7 @@ for is_tiny in [False] * 200 + [True] * 60:
         arguments += [option, f"{limit:f}".replace("Infinity", "inf")]
 
     output = run(*arguments)
-    try:
+    with showing(*arguments, output):
         canceled = gcd(bottom, top)
         denominator = divide(bottom, canceled)[0]
         check_list("pole", r"blows up at (.*)\.$", output, denominator, low, high)
@@ -78,8 +79,6 @@ for is_tiny in [False] * 200 + [True] * 60:
         if "blows up at" not in output:
             check_list("outside", r"is zero only at (.*)\.$", output, denominator, -INFINITY, INFINITY)
             check_list("hole", r"canceled factor is zero at (.*), but", output, canceled, low, high)
-    except Exception:
-        print(*arguments, output, sep="\n")
-        raise
 
-assert len(checked) == 6 and min(checked.values()) >= 10, checked
+kinds = [(kind, is_rounded) for kind in ["pole", "outside", "hole"] for is_rounded in [False, True]]
+expect_kinds(checked, kinds, at_least=10)

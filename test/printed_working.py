@@ -8,7 +8,8 @@ import re
 from collections import Counter
 from decimal import Decimal
 
-from program import function, number, rounded, run
+from checking import expect_kinds, showing
+from program import cut_at_answer, function, number, read_value, rounded, run
 from substitutable import draw_fraction
 
 # Each base, with its real roots.
@@ -59,16 +60,16 @@ def check_equations(output):
 
 
 def check_definite(output, given, roots, start, end):
-    answer = output.split("\nAnswer\n")[1].splitlines()[0]
+    _, answer, _ = cut_at_answer(output)
     has_pole = any(min(start, end) <= root <= max(start, end) for root in roots)
     assert ("DIVERGES" in answer) == has_pole
     if has_pole:
         checked["divergent"] += 1
         return
-    exact, _, approximate = answer.split(" dx = ", 1)[1].partition(" ≈ ")
-    value = number(re.sub(r"∫ from .* dx", "0", exact))
-    if unsolved := re.search(r"∫ from .* of (.*) dx", exact):
-        value += area(function(unsolved[1]), start, end)
+    value, unsolved, approximate = read_value(answer)
+    if unsolved:
+        _, _, integrand = unsolved
+        value += area(function(integrand), start, end)
     expect_close("value", value, area(given, start, end), 1e-6)
     if approximate:
         assert approximate == rounded(value)
@@ -111,31 +112,30 @@ for _ in range(300):
     text = f"({above})/({rng.choice([1, 1, -2, 3])}{below})"
     start, end = (Decimal(n) / 2 for n in rng.sample(range(-6, 7), 2))
     output = run(text)
-    try:
+    with showing(text, output):
         assert ("UNSOLVED" in output) == ("x^3-2" in bases or "x^4+1" in bases)
         for x in POINTS:
             expect_close("reading", function(text)(x), function(output.splitlines()[0][2:-3])(x))
         check_equations(output)
-        roots = [root for base in bases for root in BASES[base]]
-        output = run(text, "--from", str(start), "--to", str(end))
-        check_definite(output, function(text), roots, start, end)
-        output = run(text, "--from", str(start), "--to", "inf" if start > 0 else "-inf")
-        check_infinite(output, function(text), any(root >= start if start > 0 else root <= start for root in roots))
-    except Exception:
-        print(text, start, end, output, sep="\n")
-        raise
 
-assert len(checked) == 9 and min(checked.values()) >= 50, checked
+    roots = [root for base in bases for root in BASES[base]]
+    output = run(text, "--from", str(start), "--to", str(end))
+    with showing(text, start, end, output):
+        check_definite(output, function(text), roots, start, end)
+
+    output = run(text, "--from", str(start), "--to", "inf" if start > 0 else "-inf")
+    with showing(text, start, output):
+        check_infinite(output, function(text), any(root >= start if start > 0 else root <= start for root in roots))
+
+kinds = ["reading", "identity", "substitution", "integral", "divergent", "value", "decimal", "limit", "infinity"]
+expect_kinds(checked, kinds, at_least=50)
 
 checked.clear()
 for _ in range(200):
     text, _, _ = draw_fraction(rng)
     output = run(text, "--substitute")
-    try:
+    with showing(text, output):
         if "Substitute" in output:
             check_substitution(output)
-    except Exception:
-        print(text, output, sep="\n")
-        raise
 
-assert len(checked) == 5 and min(checked.values()) >= 50, checked
+expect_kinds(checked, ["differential", "integrand", "identity", "substitution", "integral"], at_least=50)

@@ -11,6 +11,26 @@ def run(*arguments):
     return subprocess.run([os.environ["PROGRAM"], *arguments], check=True, capture_output=True, encoding="utf-8").stdout
 
 
+def cut_at_answer(output):
+    """Returns the steps, the answer's first line, and the list of notes below that."""
+    steps, rest = output.split("\nAnswer\n   ")
+    answer, *notes = rest.splitlines()
+    return steps, answer, notes
+
+
+def read_value(answer):
+    """Takes a definite integral's answer apart.
+
+    Returns the value of its solved part, any integral that remains as (from, to, integrand), and the
+    text of any decimal.
+    """
+    exact, _, decimal = answer.split(" dx = ", 1)[1].partition(" ≈ ")
+    unsolved = re.search(r"∫ from (\S+) to (\S+) of (.*) dx", exact)
+    if not unsolved:
+        return number(exact), None, decimal
+    return number(exact.replace(unsolved[0], "0")), unsolved.groups(), decimal
+
+
 def arctan(y):
     for _ in range(8):
         y /= 1 + (1 + y * y).sqrt()
