@@ -17,7 +17,6 @@ from substitutable import draw_fraction
 
 INFINITY = Decimal("inf")
 INTERVALS = ["finite", "half line", "whole line"]
-checked = Counter()
 
 
 def gauss_points(n):
@@ -96,19 +95,19 @@ def printed_limit(text):
     return Decimal(text.replace("∞", "inf")) if "∞" in text else number(text)
 
 
-def draw_poly(degree):
+def draw_poly(rng, degree):
     return [rng.choice([1, 1, 2, 3, -1, -5])] + [rng.randint(-9, 9) for _ in range(degree)]
 
 
-def draw_base():
+def draw_base(rng):
     if rng.random() < 0.35:
         # This has no real root, but may come close to having one.
         a, b = rng.randint(1, 5), rng.randint(-20, 20)
         return [a, b, b * b // (4 * a) + rng.randint(1, 9)]
-    return draw_poly(rng.choice([1, 1, 2, 2, 2, 3, 4]))
+    return draw_poly(rng, rng.choice([1, 1, 2, 2, 2, 3, 4]))
 
 
-def draw_limit():
+def draw_limit(rng):
     """Returns a limit, and one way to type it."""
     if rng.random() < 0.35:
         text = rng.choice(["inf", "-inf"])
@@ -117,53 +116,62 @@ def draw_limit():
     return Decimal(top) / bottom, rng.choice([f"{top}/{bottom}", str(Decimal(top) / bottom)])
 
 
-rng = random.Random(1)
-for _ in range(1000):
-    bases = [draw_base() for _ in range(rng.randint(1, 3))]
-    powers = [rng.choice([1, 1, 2, 3]) for _ in bases]
-    top, bottom = draw_poly(rng.choice([0, 1, 2, 3, 5])), [1]
-    text = written(top)
-    if rng.random() < 0.2:
-        top, text = multiply(top, bases[0]), text + written(bases[0])
-    text += "/(" + "".join(f"{written(base)}^{power}" for base, power in zip(bases, powers)) + ")"
-    for base, power in zip(bases, powers):
-        for _ in range(power):
-            bottom = multiply(bottom, base)
+def check_random_integrals(rng):
+    checked = Counter()
+    for _ in range(1000):
+        bases = [draw_base(rng) for _ in range(rng.randint(1, 3))]
+        powers = [rng.choice([1, 1, 2, 3]) for _ in bases]
+        top, bottom = draw_poly(rng, rng.choice([0, 1, 2, 3, 5])), [1]
+        text = written(top)
+        if rng.random() < 0.2:
+            top, text = multiply(top, bases[0]), text + written(bases[0])
+        text += "/(" + "".join(f"{written(base)}^{power}" for base, power in zip(bases, powers)) + ")"
+        for base, power in zip(bases, powers):
+            for _ in range(power):
+                bottom = multiply(bottom, base)
 
-    (start, typed_start), (end, typed_end) = draw_limit(), draw_limit()
-    if rng.random() < 0.15:
-        (start, typed_start), (end, typed_end) = rng.sample([(-INFINITY, "-∞"), (INFINITY, "+inf")], 2)
-    if start == end:
-        continue
-    output = run(text, "--from", typed_start, "--to", typed_end)
-    with showing(text, typed_start, typed_end, output):
-        _, answer, notes = cut_at_answer(output)
-        kind = check(text, top, bottom, start, end, answer)
-        is_unsolved = kind in ["unsolved", "not separately"]
-        has_hint = is_unsolved and "UNSOLVED" not in run(text, "--from", typed_start, "--to", typed_end, "--substitute")
-        assert [note.split()[0] for note in notes] == ["UNSOLVED:"] * is_unsolved + ["A"] * has_hint
-        checked[kind] += 1
+        (start, typed_start), (end, typed_end) = draw_limit(rng), draw_limit(rng)
+        if rng.random() < 0.15:
+            (start, typed_start), (end, typed_end) = rng.sample([(-INFINITY, "-∞"), (INFINITY, "+inf")], 2)
+        if start == end:
+            continue
+        arguments = [text, "--from", typed_start, "--to", typed_end]
+        output = run(*arguments)
+        with showing(*arguments, output):
+            _, answer, notes = cut_at_answer(output)
+            kind = check(text, top, bottom, start, end, answer)
+            is_unsolved = kind in ["unsolved", "not separately"]
+            has_hint = is_unsolved and "UNSOLVED" not in run(*arguments, "--substitute")
+            assert [note.split()[0] for note in notes] == ["UNSOLVED:"] * is_unsolved + ["A"] * has_hint
+            checked[kind] += 1
 
-expect_kinds(checked, [*INTERVALS, "pole", "too slow", "unsolved", "not separately"], at_least=10)
+    expect_kinds(checked, [*INTERVALS, "pole", "too slow", "unsolved", "not separately"], at_least=10)
 
-checked.clear()
-for _ in range(1200):
-    text, top, bottom = draw_fraction(rng)
-    (start, typed_start), (end, typed_end) = draw_limit(), draw_limit()
-    if zero_counter(bottom)(-INFINITY, INFINITY) == 0 and rng.random() < 0.5:
-        (start, typed_start), (end, typed_end) = rng.sample([(-INFINITY, "-inf"), (INFINITY, "inf")], 2)
-    if start == end:
-        continue
-    arguments = [text, "--from", typed_start, "--to", typed_end]
-    without, output = run(*arguments), run(*arguments, "--substitute")
-    with showing(*arguments, output):
-        _, answer, _ = cut_at_answer(output)
-        kind = check(text, top, bottom, start, end, answer)
-        if without.endswith("add --substitute.\n"):
-            assert kind in INTERVALS and "UNSOLVED" not in output
-            checked["only together" if "don't converge separately" in without else kind] += 1
-        else:
-            assert output == without
-            checked["unchanged"] += 1
 
-expect_kinds(checked, [*INTERVALS, "only together", "unchanged"], at_least=10)
+def check_with_substitute(rng):
+    checked = Counter()
+    for _ in range(1200):
+        text, top, bottom = draw_fraction(rng)
+        (start, typed_start), (end, typed_end) = draw_limit(rng), draw_limit(rng)
+        if zero_counter(bottom)(-INFINITY, INFINITY) == 0 and rng.random() < 0.5:
+            (start, typed_start), (end, typed_end) = rng.sample([(-INFINITY, "-inf"), (INFINITY, "inf")], 2)
+        if start == end:
+            continue
+        arguments = [text, "--from", typed_start, "--to", typed_end]
+        without, output = run(*arguments), run(*arguments, "--substitute")
+        with showing(*arguments, output):
+            _, answer, _ = cut_at_answer(output)
+            kind = check(text, top, bottom, start, end, answer)
+            if without.endswith("add --substitute.\n"):
+                assert kind in INTERVALS and "UNSOLVED" not in output
+                checked["only together" if "don't converge separately" in without else kind] += 1
+            else:
+                assert output == without
+                checked["unchanged"] += 1
+
+    expect_kinds(checked, [*INTERVALS, "only together", "unchanged"], at_least=10)
+
+
+generator = random.Random(1)
+check_random_integrals(generator)
+check_with_substitute(generator)
